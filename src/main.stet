@@ -1,0 +1,62 @@
+// burst TRACE...
+//
+// Loads the traces, and describes each one.
+must be proved
+
+import cli
+import io
+import system
+import ./names
+import ./trace { Problem, Trace }
+
+// Finds the smallest token bucket that passes an arrival trace, at each rate that you type.
+data Options {
+  // a file with a line for each packet: its time in microseconds and its size in bytes
+  files: Files,
+}
+
+type Files = List<cli.File> where it.size > 0
+
+Options is cli.Cli { files as "TRACE" }
+
+type LoadError { message: Text }
+
+fn load_trace(file: cli.File) -> Trace {
+  var loaded = Trace.new(), line_number = 0
+  io.reader(file.path()).each_line(line => {
+    line_number += 1
+    loaded.add_line(line)
+  }) catch e {
+    fail LoadError {
+      message: match e {
+        Problem(problem) => "{file.text()}: line {line_number}: {problem.message}"
+        io.Error(error) => "{error.unquoted()}"
+      },
+    }
+  }
+
+  if loaded.packets.is_empty() {
+    fail LoadError { message: "{file.text()}: there are no packets" }
+  }
+
+  loaded
+}
+
+fn load_traces(files: [cli.File]) -> Map<Text, Trace> {
+  trace_names = names.for_files(files.map(file => copy file.text()))
+    else fail LoadError { message: "two traces have the same name" }
+
+  var traces = Map<Text, Trace>()
+  for i, file in files { traces[trace_names[i]] = load_trace(file) }
+  traces
+}
+
+fn main() -> u8 {
+  options = cli.read<Options>("burst") catch e { return cli.report(e) }
+  traces = load_traces(options.files) catch e {
+    return io.report(2, "burst: {system.unquoted_line(e.message)}")
+  }
+
+  for name, loaded in traces { Console.print("{name}: {loaded.summary()}") }
+  0
+}

@@ -1,0 +1,29 @@
+// The names that traces go by at the prompt.
+import printf
+
+// Names each file by its stem, as "uplink" for captures/uplink.csv. If two stems are the same, it
+// uses the whole paths instead, and returns none if two of those are the same too.
+pub fn for_files(paths: [Text]) -> List<Text>? {
+  if_distinct(paths.map(path => typable(stem(path))))
+    else if_distinct(paths.map(path => typable(path)))
+}
+
+fn stem(path: Str) -> Str {
+  file_name = path.cut_last('/').1 else path
+  before_extension = file_name.cut_last('.').0
+  if before_extension.is_blank() { file_name } else { before_extension }
+}
+
+// A name is printed, and is typed on a line whose ends are trimmed.
+fn typable(name: Str) -> Text { printf.replace_control_chars(name.trim()) }
+
+fn if_distinct(take names: List<Text>) -> List<Text>? {
+  if Set.of(names).size == names.size { names } else { none }
+}
+
+expect for_files(["captures/uplink.csv", "a.b.txt", "v1.0/core", ".hidden"])
+  == ["uplink", "a.b", "core", ".hidden"]
+
+expect for_files(["mon/link.csv", "tue/link.csv"]) == ["mon/link.csv", "tue/link.csv"]
+expect for_files(["link.csv", "link.csv"]) is none
+expect for_files(["a\nb .csv"]) == ["a\u{fffd}b"]

@@ -1,0 +1,63 @@
+// Arrival traces, and the text format that they're read from.
+
+pub type PacketSize = u64 where it >= 1
+
+// `time` is in microseconds, and `size` is in bytes.
+pub data Packet { time: u64, size: PacketSize }
+
+pub type Trace { pub readonly packets: List<Packet> = [], pub readonly total_bytes: u64 = 0 }
+  claim every i in 1..@packets.size { @packets[i - 1].time <= @packets[i].time }
+
+  // No burst is larger than the whole trace, so this is why a depth fits in a u64.
+  claim @total_bytes == @packets.sum(packet => packet.size)
+
+pub table Problem | message: Str {
+  not_two_fields  | "expected a time in microseconds and a size in bytes"
+  bad_time        | "the time must be a whole number of microseconds, below 2^64"
+  bad_size        | "the size must be a whole number of bytes, from 1 to below 2^64"
+  out_of_order    | "the time is earlier than the previous packet's"
+  too_many_bytes  | "the sizes add up to 2^64 bytes or more"
+}
+
+pub fn Trace.new() -> Trace { Trace {} }
+
+pub fn Trace.add(edit self, packet: Packet) {
+  claim @packets == if succeeds { old @packets + [packet] } else { old @packets }
+
+  if @packets.last() is some(last) and packet.time < last.time { fail Problem.out_of_order }
+  @total_bytes = @total_bytes.checked_add(packet.size) else fail Problem.too_many_bytes
+  @packets.push(packet)
+}
+
+// Adds the packet on a line such as "1200 64" or "1200,64". A # starts a comment.
+pub fn Trace.add_line(edit self, line: [u8]) {
+  content = line.cut('#').0.trim()
+  if content.is_empty() { return }
+
+  (time_digits, size_digits) = two_fields(content) else fail Problem.not_two_fields
+  time = time_digits.to_u64() else fail Problem.bad_time
+  number = size_digits.to_u64() else fail Problem.bad_size
+  size = PacketSize.of(number) else fail Problem.bad_size
+  @add(Packet { time, size })
+}
+
+const separators = ascii_set(" \t,")
+
+fn two_fields(content: [u8]) -> ([u8], [u8])? {
+  end = try content.find_in(separators)
+  rest = content[end..].trim_start()
+  second = (rest.strip_prefix(",") else rest).trim_start()
+  if second.find_in(separators) is none { (content[..end], second) } else { none }
+}
+
+// Describes the trace, as in "3 packets, 4,500 bytes over 200 us".
+pub fn Trace.summary(self) -> Text {
+  require not @packets.is_empty()
+
+  micros = @packets[@packets.size - 1].time - @packets[0].time
+  "{counted(u64(@packets.size), "packet")}, {counted(@total_bytes, "byte")} over {"{micros}".with_commas()} us"
+}
+
+fn counted(count: u64, noun: Str) -> Text {
+  "{"{count}".with_commas()} {noun}{if count == 1 { "" } else { "s" }}"
+}
