@@ -1,0 +1,109 @@
+import ./trace { Packet }
+
+const terabit = 1_000_000_000_000
+const day = 86_400_000_000
+
+fn trace_of(arrivals: [(u64, u64)]) -> Trace {
+  var built = Trace.new()
+  for (time, size) in arrivals { built.add(Packet { time, size }) }
+  built
+}
+
+fn drop(index: Size, shortfall: u64) -> Drop { Drop { index, shortfall: U128 { low: shortfall } } }
+
+test "one packet needs its own size, at any rate" (time: u64, rate: u64) {
+  expect size_for(trace_of([(time, 1500)]), rate)
+    == Sizing { depth: 1500, drops: [drop(0, 8_000_000)] }
+}
+
+test "packets that arrive together need their total" {
+  expect size_for(trace_of([(7, 100), (7, 200)]), terabit)
+    == Sizing { depth: 300, drops: [drop(1, 8_000_000)] }
+}
+
+test "a fraction of a byte needs a whole one" {
+  // In a microsecond, 1 bit/s earns one microbit, and 7,999,999 bit/s just misses a byte.
+  link = trace_of([(0, 100), (1, 100)])
+  expect size_for(link, 1) == Sizing { depth: 200, drops: [drop(1, 7_999_999)] }
+  expect size_for(link, 7_999_999) == Sizing { depth: 200, drops: [drop(1, 1)] }
+  expect size_for(link, 8_000_000) == Sizing { depth: 199, drops: [drop(1, 8_000_000)] }
+}
+
+test "a dropped packet leaves its tokens for the next" {
+  // The last two packets are both at the peak, but only the first of them is dropped.
+  link = trace_of([(0, 100), (0, 100), (100, 100)])
+  expect size_for(link, 8_000_000) == Sizing { depth: 200, drops: [drop(1, 8_000_000)] }
+}
+
+test "days of silence at a terabit fill the bucket, and no more" {
+  link = trace_of([(0, 9000), (30 * day, 9000), (30 * day, 9000)])
+  expect size_for(link, terabit) == Sizing { depth: 18_000, drops: [drop(2, 8_000_000)] }
+}
+
+test "a single microbit still counts after days at nearly a terabit" {
+  // This rate earns one microbit less than a whole number of bytes in that time.
+  size = 100_000_000_000_000_000
+  link = trace_of([(0, u64(size)), (3 * day + 1, u64(size))])
+  earned = (i128(terabit) - 1) * (3 * day + 1)
+  expect earned % 8_000_000 == 7_999_999
+  expect size_for(link, terabit - 1)
+    == Sizing { depth: u64(2 * size - earned / 8_000_000), drops: [drop(1, 1)] }
+}
+
+test "the largest times, sizes and rates" {
+  most = u64.max_value()
+  link = trace_of([(0, most - 1), (most, 1)])
+  expect size_for(link, 0) == Sizing { depth: most, drops: [drop(1, 8_000_000)] }
+  expect size_for(link, most) == Sizing { depth: most - 1, drops: [drop(0, 8_000_000)] }
+}
+
+// A policer as a textbook gives it, which counts the tokens that are in the bucket.
+fn model_drops(packets: [Packet], rate: u64, depth: i128) -> List<Drop> {
+  var tokens = depth * 8_000_000, now = packets[0].time, drops = List<Drop>()
+  for index, packet in packets {
+    tokens = min(depth * 8_000_000, tokens + i128(rate) * (packet.time - now))
+    now = packet.time
+    cost = i128(packet.size) * 8_000_000
+    if cost <= tokens {
+      tokens -= cost
+    } else {
+      drops.push(Drop { index, shortfall: u128.wrap(cost - tokens) })
+    }
+  }
+
+  drops
+}
+
+fn expect_model_agrees(arrivals: [(u64, u64)], rate: u64) {
+  link = trace_of(arrivals)
+  sizing = size_for(link, rate)
+  expect model_drops(link.packets, rate, sizing.depth).is_empty()
+  expect model_drops(link.packets, rate, sizing.depth - 1) == sizing.drops
+  expect not sizing.drops.is_empty()
+  expect link.packets.all(packet => packet.size <= sizing.depth)
+}
+
+test "every small trace agrees with a plain policer" {
+  for rate in [0, 1, 3_000_000, 4_000_000, 8_000_000, 20_000_000] {
+    for code in 0..9.pow(4) {
+      var arrivals = List<(u64, u64)>(), time: u64 = 0
+      for place in 0..4 {
+        digit = u64(code / 9.pow(place) % 9)
+        time += digit / 3
+        arrivals.push((time, digit % 3 + 1))
+      }
+
+      expect_model_agrees(arrivals, u64(rate))
+    }
+  }
+}
+
+test "generated traces agree with a plain policer" (first: u32, rest: List<(u32, u16)>, rate: u64) {
+  var arrivals: List<(u64, u64)> = [(first, 1500)], time = u64(first)
+  for (gap, size) in rest {
+    time += gap
+    arrivals.push((time, u64(size) + 1))
+  }
+
+  expect_model_agrees(arrivals, rate)
+}
