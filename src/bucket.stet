@@ -2,8 +2,13 @@
 //
 // Tokens are counted in microbits, because a rate in bits per second earns that many microbits in
 // each microsecond. So no count is ever a fraction.
+must not panic
+
+part proofs/bucket
+
 import u128 { U128 }
-import ./trace { Trace }
+import ./policer { microbits_in, overruns, passes, shortfall_at, tokens_at }
+import ./trace { Packet, Trace }
 
 const microbits_per_byte = 8_000_000
 
@@ -16,27 +21,92 @@ pub data Sizing { depth: u64, drops: List<Drop> }
 // Finds the smallest bucket that passes the trace at `rate` bits per second.
 pub fn size_for(trace: Trace, rate: u64) -> Sizing {
   require not trace.packets.is_empty()
+  claim terminates
+
+  // The depth passes the whole trace, and no smaller one does.
+  claim passes(trace.packets, rate, result.depth)
+  claim every depth in 0..result.depth { not passes(trace.packets, rate, depth) }
+  claim every packet in trace.packets { packet.size <= result.depth }
+  claim lists_the_drops(result.drops, trace.packets, rate, result.depth - 1, trace.packets.size)
+
+  // Whatever the bucket does, no stretch of the trace is more than the rate and this burst allow.
+  claim every last in 0..trace.packets.size {
+    every first in 0..=last { not overruns(trace.packets, rate, result.depth, first, last) }
+  }
+
+  // There's always a packet to show, and none lacks more than the byte that was taken away.
+  claim not result.drops.is_empty()
+  claim every drop in result.drops { 0 < drop.shortfall.value() <= microbits_in(1) }
 
   depth = smallest_depth(trace, rate)
+  proof peak_decides_every_depth(trace.packets, rate, depth)
   Sizing { depth, drops: dropped_packets(trace, rate, depth - 1) }
+}
+
+// Whether `drops` has each of the first `count` packets that's dropped, once and in order, with its
+// shortfall, and has nothing else.
+pub spec fn lists_the_drops(
+  drops: [Drop],
+  packets: [Packet],
+  rate: Int,
+  depth: Int,
+  count: Int,
+) -> Bool {
+  (every k in 1..drops.size { drops[k - 1].index < drops[k].index })
+    and (every drop in drops {
+      drop.index < count
+        and 0 < drop.shortfall.value()
+        and drop.shortfall.value() == shortfall_at(packets, rate, depth, drop.index)
+    })
+    and (every i in 0..count {
+      if shortfall_at(packets, rate, depth, i) > 0 {
+        any drop in drops { drop.index == i }
+      }
+    })
 }
 
 // While nothing is dropped, how far a bucket is below full doesn't depend on its depth. So one
 // pass finds the most that it's ever below full, and that's the depth that it needs.
 fn smallest_depth(trace: Trace, rate: u64) -> u64 {
+  require not trace.packets.is_empty()
+  claim holds_the_peak(trace.packets, rate, result)
+
   var spent = u128.zero, peak = u128.zero
+  spec var peak_index = 0
   for index in 0..trace.packets.size {
+    invariant spent.value() == backlog(trace.packets, rate, index - 1)
+    invariant spent.value()
+      <= peak.value()
+      <= microbits_in(trace.packets[..index].sum(packet => packet.size))
+    invariant every i in 0..index { backlog(trace.packets, rate, i) <= peak.value() }
+    invariant if index == 0 {
+      peak.value() == 0 and peak_index == 0
+    } else {
+      0 <= peak_index < index and backlog(trace.packets, rate, peak_index) == peak.value()
+    }
+
     spent = plus_bytes(after_refill(spent, trace, rate, index), trace.packets[index].size)
-    if peak < spent { peak = spent }
+    if peak < spent {
+      peak = spent
+      spec peak_index = index
+    }
   }
 
   bytes_to_hold(peak)
 }
 
 fn dropped_packets(trace: Trace, rate: u64, depth: u64) -> List<Drop> {
+  claim lists_the_drops(result, trace.packets, rate, depth, trace.packets.size)
+
   capacity = microbits(depth)
   var spent = u128.zero, drops = List<Drop>()
   for index in 0..trace.packets.size {
+    invariant spent.value() <= capacity.value()
+    invariant capacity.value() - spent.value()
+      == tokens_after(trace.packets, rate, depth, index - 1)
+    invariant drops.size <= index
+    invariant lists_the_drops(drops, trace.packets, rate, depth, index)
+
     spent = after_refill(spent, trace, rate, index)
     needed = plus_bytes(spent, trace.packets[index].size)
     if needed.checked_sub(capacity) is some(shortfall) and shortfall != u128.zero {
@@ -61,11 +131,17 @@ fn after_refill(spent: U128, trace: Trace, rate: u64, index: Size) -> U128 {
 fn microbits(bytes: u64) -> U128 { u128.mul_wide(bytes, microbits_per_byte) }
 
 fn plus_bytes(tokens: U128, bytes: u64) -> U128 {
+  proved require tokens.value() <= microbits_in(u64.max_value())
+  claim result.value() == tokens.value() + microbits_in(bytes)
+
   tokens.checked_add(microbits(bytes)) else panic("a trace has fewer than 2^64 bytes")
 }
 
 // Returns the fewest whole bytes that hold this many microbits.
 fn bytes_to_hold(tokens: U128) -> u64 {
+  proved require tokens.value() <= microbits_in(u64.max_value())
+  claim microbits_in(result - 1) < tokens.value() <= microbits_in(result)
+
   (whole, rest) = tokens.divmod(microbits(1)) else panic("a byte isn't zero microbits")
   if rest == u128.zero { whole.low } else { whole.low + 1 }
 }

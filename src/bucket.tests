@@ -1,5 +1,3 @@
-import ./trace { Packet }
-
 const terabit = 1_000_000_000_000
 const day = 86_400_000_000
 
