@@ -1,12 +1,13 @@
 // burst TRACE...
 //
-// Loads the traces, and describes each one.
+// Loads the traces, and then answers each rate that's typed.
 must be proved
 
 import cli
 import io
 import system
 import ./names
+import ./shell { Shell }
 import ./trace { Problem, Trace }
 
 // Finds the smallest token bucket that passes an arrival trace, at each rate that you type.
@@ -57,6 +58,5 @@ fn main() -> u8 {
     return io.report(2, "burst: {system.unquoted_line(e.message)}")
   }
 
-  for name, loaded in traces { Console.print("{name}: {loaded.summary()}") }
-  0
+  Shell { traces }.run_lines() catch e { return io.report(2, "burst: {e}") }
 }

@@ -13,7 +13,7 @@ fn with_traces(scene: fn()) {
 
 test "each trace is described" with scenarios {
   with_traces(() => {
-    expect run_command("uplink.csv voice.txt") == CommandResult {
+    expect run_command("uplink.csv voice.txt", input: "traces") == CommandResult {
       stdout: "uplink: 4 packets, 4,564 bytes over 10,000 us\nvoice: 2 packets, 400 bytes over 20,000 us\n",
     }
   })
@@ -33,5 +33,50 @@ test "a trace that can't be loaded stops the program" with scenarios {
     )
     expect_refused("uplink.csv uplink.csv", "two traces have the same name")
     expect run_command("").exit_code == 2
+  })
+}
+
+const uplink_report = """
+  uplink at 10 Mbit/s needs a burst of 4250 bytes.
+  A burst of 4249 bytes drops 1 of 4 packets:
+    packet  time (us)  size (bytes)  shortfall (bytes)
+         3        200          1500  1
+
+  """
+
+const voice_report = """
+  voice at 10 Mbit/s needs a burst of 200 bytes.
+  A burst of 199 bytes drops 2 of 2 packets:
+    packet  time (us)  size (bytes)  shortfall (bytes)
+         1          0           200  1
+         2      20000           200  1
+
+  """
+
+fn run_lines(input: [u8]) -> CommandResult { run_command("uplink.csv voice.txt", input: input) }
+
+test "a rate is answered for every trace, or for the one that's named" with scenarios {
+  with_traces(() => {
+    expect run_lines("10 Mbit/s\n") == CommandResult { stdout: uplink_report + voice_report }
+    expect run_lines("1.25MB/s voice\n\n10Mbps uplink")
+      == CommandResult { stdout: voice_report + uplink_report }
+  })
+}
+
+test "a malformed line is reported, and the rest are answered" with scenarios {
+  with_traces(() => {
+    expect run_lines(concat(["10\n", [0xff], "\n10 Mbit/s voice\n"])) == CommandResult {
+      exit_code: 1,
+      stdout: voice_report,
+      stderr: "burst: line 1: the rate needs a unit, such as Mbit/s\n"
+        + "burst: line 2: a rate starts with a number, such as 10 or 2.5\n",
+    }
+  })
+}
+
+test "nothing is answered after quit" with scenarios {
+  with_traces(() => {
+    expect run_lines("quit\n10 Mbit/s\n") == CommandResult {}
+    expect run_lines("help\n").stdout.starts_with("10 Mbit/s ")
   })
 }

@@ -3,8 +3,14 @@
 set -eu
 
 printf '0 1500\n100 1500\n' > link.txt
-"$PROGRAM" link.txt > out
-echo 'link: 2 packets, 3,000 bytes over 100 us' | diff - out
+printf 'traces\n1 Mbit/s\n' | "$PROGRAM" link.txt > out
+diff - out <<END
+link: 2 packets, 3,000 bytes over 100 us
+link at 1 Mbit/s needs a burst of 2988 bytes.
+A burst of 2987 bytes drops 1 of 2 packets:
+  packet  time (us)  size (bytes)  shortfall (bytes)
+       2        100          1500  0.5
+END
 
 code=0
 "$PROGRAM" missing 2> err || code=$?
