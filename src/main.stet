@@ -58,5 +58,5 @@ fn main() -> u8 {
     return io.report(2, "burst: {system.unquoted_line(e.message)}")
   }
 
-  Shell { traces }.run_lines() catch e { return io.report(2, "burst: {e}") }
+  Shell { traces }.run() catch e { return io.report(2, "burst: {e}") }
 }

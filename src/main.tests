@@ -1,5 +1,6 @@
 // These tests run the real main on a simulated machine.
-import server/scenarios { CommandResult, run_command }
+import extra/tui
+import server/scenarios { CommandResult, HostProcess, becomes_true, run_command, start_command }
 
 fn with_traces(scene: fn()) {
   files = [
@@ -78,5 +79,80 @@ test "nothing is answered after quit" with scenarios {
   with_traces(() => {
     expect run_lines("quit\n10 Mbit/s\n") == CommandResult {}
     expect run_lines("help\n").stdout.starts_with("10 Mbit/s ")
+  })
+}
+
+const up = "\u{1b}[A"
+const left = "\u{1b}[D"
+const ctrl_a = "\u{1}"
+const ctrl_c = "\u{3}"
+const ctrl_d = "\u{4}"
+
+fn pane(shell: HostProcess) -> tui.Pane {
+  var drawn = tui.Pane.new(80, 24, 0)
+  _ = drawn.push(shell.terminal_output().bytes)
+  drawn
+}
+
+fn screen(shell: HostProcess) -> Text { pane(shell).frame(0).text() }
+
+// Types the keys, and waits for the screen to show the text.
+fn press(shell: HostProcess, keys: Str, expected: Str) {
+  shell.type_text(keys)
+  expect becomes_true(1s, () => screen(shell).contains(expected))
+}
+
+fn at_prompt(scene: fn(HostProcess)) {
+  with_traces(() => {
+    shell = start_command("uplink.csv voice.txt", has_terminal: true)
+    press(shell, "", "rate>")
+    scene(shell)
+  })
+}
+
+test "an earlier rate can be recalled and edited" with scenarios {
+  at_prompt(shell => {
+    press(shell, "10 Mbit/s uplink\r", "uplink at 10 Mbit/s needs a burst of 4250 bytes.")
+    press(shell, "{up}{ctrl_a}1\r", "uplink at 110 Mbit/s needs a burst of 1750 bytes.")
+  })
+}
+
+test "Enter is refused until the whole line is valid" with scenarios {
+  at_prompt(shell => {
+    press(shell, "10\r", "the rate needs a unit")
+    press(shell, " Mbit/s x{left}\r", "no trace is named \"x\"")
+    expect not screen(shell).contains("needs a burst")
+    press(shell, "{ctrl_d}\r", "voice at 10 Mbit/s needs a burst of 200 bytes.")
+  })
+}
+
+test "Ctrl-C discards the line, and Ctrl-D or quit leaves" with scenarios {
+  at_prompt(shell => {
+    press(shell, "99{ctrl_c}", "rate> 99")
+    press(shell, "1 Mbit/s voice\r", "voice at 1 Mbit/s")
+    shell.type_text(each("{ctrl_d}", "quit\r"))
+    expect shell.wait_for_exit(1s) == 0
+  })
+}
+
+test "a dumb terminal gets plain lines" with scenarios {
+  with_traces(() => {
+    shell = start_command("TERM=dumb voice.txt", has_terminal: true)
+    shell.type_text("10 Mbit/s\rquit\r")
+    expect shell.wait_for_exit(1s) == 0
+    expect shell.stdout().contains("voice at 10 Mbit/s needs a burst of 200 bytes.")
+  })
+}
+
+test "piped rates are read even when there's a terminal" with scenarios {
+  with_traces(() => {
+    shell = start_command(
+      "voice.txt",
+      piped_input: "10 Mbit/s\n".bytes,
+      has_piped_output: true,
+      has_terminal: true,
+    )
+    expect shell.wait_for_exit(1s) == 0
+    expect shell.stdout() == voice_report
   })
 }

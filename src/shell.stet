@@ -1,6 +1,10 @@
 // The loop that reads commands and answers them.
 import io
+import screen_io
 import system
+import terminal
+import extra/prompt
+import extra/term_ui as ui
 import ./command { Command }
 import ./report
 import ./trace { Trace }
@@ -8,9 +12,47 @@ import ./trace { Trace }
 // Every trace has at least one packet.
 pub data Shell { traces: Map<Text, Trace> }
 
-// Answers each line of standard input, and returns the exit code. A malformed line is reported, and
-// the lines after it are still answered.
-pub fn Shell.run_lines(self) -> u8 {
+// Answers commands until the input ends or one is `quit`, and returns the exit code.
+pub fn Shell.run(self) -> u8 {
+  if not Terminal.is_terminal(:input) { return @run_lines() }
+
+  @list_traces()
+  Console.print("Type a rate such as 10 Mbit/s, or help.")
+  @run_prompt() catch terminal.NoTerminal(_) { return @run_lines() }
+  0
+}
+
+fn Shell.run_prompt(self) {
+  names = @traces.keys()
+  var input = prompt.Input.new("rate> ", [])
+  loop {
+    // Only a signal interrupts the prompt, and it ends the program when main returns.
+    entered = read_line(edit input, names) catch screen_io.Interrupted(_) { return }
+    match entered {
+      :text(line) => {
+        typed = command.parse(line, names) catch _ { panic("the prompt only accepts a valid line") }
+        if @answer(typed) is :stop { return }
+      }
+      :interrupted => {}
+      :eof => return
+    }
+  }
+}
+
+fn read_line(edit input: prompt.Input, names: [Text]) -> prompt.LineResult {
+  terminal.prompt(screen => with screen_io.ScreenIo = screen {
+    input.read(validate: (before, after) => validate("{before}{after}", names))
+  })
+}
+
+fn validate(line: Str, names: [Text]) -> ui.Validation {
+  _ = command.parse(line, names) catch e { return :invalid(e.message) }
+  :valid
+}
+
+// Reads plain lines, for a pipe or a terminal that can't be drawn on. A malformed line is reported,
+// and the lines after it are still answered.
+fn Shell.run_lines(self) -> u8 {
   names = @traces.keys()
   var input = io.stdin(), line_number = 0, exit_code: u8 = 0
   while input.read_line() is some(line) {
