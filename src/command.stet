@@ -14,6 +14,7 @@ pub const help = """
   traces           list the traces
   help             show this
   quit             leave, as Ctrl-D does
+  Tab completes a unit or a name, and Up recalls an earlier line.
   Units are bit/s, bps and B/s (bytes), each with an optional k, M, G or T (powers of 1000).
   """
 
@@ -38,6 +39,48 @@ pub fn parse(line: Str, names: [Text]) -> Command {
   known = names.first_where(known => known == name)
     else fail Malformed { message: "no trace is named \"{name}\"" }
   :size(rate, known)
+}
+
+// Each candidate would replace the line from the byte at `start` to its end.
+pub data Completions { start: Size, candidates: List<Text> }
+
+// Returns the ways to finish the keyword, the unit or the name that the line ends in. Each one
+// makes a valid command.
+pub fn complete(line: Str, names: [Text]) -> Completions {
+  Fields { number, unit, name } = split(line)
+  if number.is_empty() {
+    return finish(line, line.trim_start(), Keyword.all.map(keyword => copy keyword.name))
+  }
+
+  if name.is_empty() and line.ends_with(unit) {
+    return finish(line, unit, rates.unit_symbols().filter(symbol => is_rate(number, symbol)))
+  }
+
+  finish(line, name, if is_rate(number, unit) { names } else { [] })
+}
+
+fn finish(line: Str, begun: Str, words: [Text]) -> Completions {
+  require line.ends_with(begun)
+
+  Completions {
+    start: line.size - begun.size,
+    candidates: words.filter(word => word.starts_with(begun)),
+  }
+}
+
+fn is_rate(number: Str, unit: Str) -> Bool {
+  _ = rates.parse(number, unit) catch _ { return false }
+  true
+}
+
+// Whether the line has a mistake in it, as opposed to being valid or just unfinished.
+pub fn has_mistake(line: Str, names: [Text]) -> Bool {
+  _ = parse(line, names) catch _ {
+    // A number such as "2." needs another digit before any unit fits it.
+    return [copy line, "{line}0"].all(longer => complete(longer, names).candidates.is_empty())
+  }
+
+  false
 }
 
 // The space after the number is optional. The name is the rest of the line, so it can have spaces.

@@ -25,3 +25,39 @@ expect complaint("10 Mbit/s up") == "no trace is named \"up\""
 test "any line is read or refused" (start: Bool, line: Text) {
   _ = complaint(if start { "1{line}" } else { line })
 }
+
+fn completed(line: Str) -> List<Text> {
+  found = complete(line, loaded)
+  found.candidates.map(candidate => "{line[..found.start]}{candidate}")
+}
+
+expect completed(" t") == [" traces"]
+expect completed("10 G") == ["10 Gbit/s", "10 Gbps", "10 GB/s"]
+expect completed("10Mbi") == ["10Mbit/s"]
+expect completed("10 ").size == 15
+expect completed("10 bps") == ["10 bps"]
+expect completed("10 bps ").size == loaded.size
+expect completed("10 bps up") == ["10 bps uplink", "10 bps upstairs"]
+expect completed("10 bps 10G c") == ["10 bps 10G core"]
+
+test "a malformed rate has no completions" {
+  expect completed(each("1.5 b", "1..5 M", "10 x", "10 x up")).is_empty()
+}
+
+test "no start of a valid line is flagged" {
+  line = each("2.5 Gbit/s 10G core", " 0.125B/s  uplink ", "traces")
+  for end in 0..=line.size { expect not has_mistake(line[..end], loaded) }
+}
+
+test "a mistake is flagged as soon as it's typed" {
+  expect has_mistake(
+    each("x", "-", "1,", "2..", "2. ", "10 m", "1.5 b", "10 Mbit ", "10 bps x"),
+    loaded,
+  )
+}
+
+test "every completion makes a valid command" (start: Size, rest: Text) {
+  starts = ["", "1", "0.5 ", "1 bps", "1 bps "]
+  line = "{starts[start % starts.size]}{rest}"
+  for finished in completed(line) { expect complaint(finished) == "none" }
+}

@@ -126,6 +126,28 @@ test "Enter is refused until the whole line is valid" with scenarios {
   })
 }
 
+test "Tab completes a unit and a trace's name" with scenarios {
+  at_prompt(shell => {
+    press(shell, "10 G\t\t", "GB/s")
+    press(shell, "{ctrl_c}10 Mbi\t v\t", "rate> 10 Mbit/s voice")
+    press(shell, "\r", "voice at 10 Mbit/s needs a burst of 200 bytes.")
+  })
+}
+
+fn shows_red(shell: HostProcess) -> Bool {
+  drawn = pane(shell)
+  List.filled_by(24, row => drawn.row(row)).any(runs => runs.any(run => run.style.color is :red))
+}
+
+test "a mistake turns red before Enter is pressed" with scenarios {
+  at_prompt(shell => {
+    press(shell, "10 M", "rate> 10 M")
+    expect not shows_red(shell)
+    press(shell, "x", "rate> 10 Mx")
+    expect shows_red(shell)
+  })
+}
+
 test "Ctrl-C discards the line, and Ctrl-D or quit leaves" with scenarios {
   at_prompt(shell => {
     press(shell, "99{ctrl_c}", "rate> 99")

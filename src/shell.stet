@@ -5,6 +5,7 @@ import system
 import terminal
 import extra/prompt
 import extra/term_ui as ui
+import extra/tui
 import ./command { Command }
 import ./report
 import ./trace { Trace }
@@ -17,7 +18,7 @@ pub fn Shell.run(self) -> u8 {
   if not Terminal.is_terminal(:input) { return @run_lines() }
 
   @list_traces()
-  Console.print("Type a rate such as 10 Mbit/s, or help.")
+  Console.print("Type a rate such as 10 Mbit/s, then a name for just one trace. Or type help.")
   @run_prompt() catch terminal.NoTerminal(_) { return @run_lines() }
   0
 }
@@ -41,8 +42,22 @@ fn Shell.run_prompt(self) {
 
 fn read_line(edit input: prompt.Input, names: [Text]) -> prompt.LineResult {
   terminal.prompt(screen => with screen_io.ScreenIo = screen {
-    input.read(validate: (before, after) => validate("{before}{after}", names))
+    input.read(
+      complete: before => complete(before, names),
+      validate: (before, after) => validate("{before}{after}", names),
+      highlight: (before, after) => highlight("{before}{after}", names),
+    )
   })
+}
+
+fn complete(before_cursor: Str, names: [Text]) -> ui.Completions {
+  found = command.complete(before_cursor, names)
+  ui.Completions { start: found.start, candidates: found.candidates }
+}
+
+fn highlight(line: Str, names: [Text]) -> List<tui.StyledRange> {
+  if not command.has_mistake(line, names) { return [] }
+  [tui.StyledRange { start: 0, end: line.size, style: tui.Style { color: :red, underline: true } }]
 }
 
 fn validate(line: Str, names: [Text]) -> ui.Validation {
