@@ -10,7 +10,7 @@ const rows_on_a_screen = 20
 
 // Passes each line to `print` as it's made, since every packet of a long trace may be listed.
 // Numbers have no commas, so that they can be pasted into a configuration or a search.
-pub fn write(name: Str, trace: Trace, rate: u64, print: fn(Str)) {
+pub fn write<E>(name: Str, trace: Trace, rate: u64, print: fn(Str) fails E) {
   require not trace.packets.is_empty()
 
   sizing = bucket.size_for(trace, rate)
@@ -25,7 +25,7 @@ pub fn write(name: Str, trace: Trace, rate: u64, print: fn(Str)) {
   if sizing.drops.size > rows_on_a_screen { print(answer) }
 }
 
-fn write_drops(trace: Trace, drops: [Drop], print: fn(Str)) {
+fn write_drops<E>(trace: Trace, drops: [Drop], print: fn(Str) fails E) {
   headings: [Text; 3] = ["packet", "time (us)", "size (bytes)"]
   var widths = [headings[0].size, headings[1].size, headings[2].size]
   for drop in drops {

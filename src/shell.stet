@@ -1,7 +1,9 @@
 // The loop that reads commands and answers them.
 import io
 import screen_io
+import sockets
 import system
+import tasks
 import terminal
 import extra/prompt
 import extra/term_ui as ui
@@ -17,7 +19,7 @@ pub data Shell { traces: Map<Text, Trace> }
 pub fn Shell.run(self) -> u8 {
   if not Terminal.is_terminal(:input) { return @run_lines() }
 
-  @list_traces()
+  @list_traces(line => Console.print(line))
   Console.print("Type a rate such as 10 Mbit/s, then a name for just one trace. Or type help.")
   @run_prompt() catch terminal.NoTerminal(_) { return @run_lines() }
   0
@@ -32,7 +34,7 @@ fn Shell.run_prompt(self) {
     match entered {
       :text(line) => {
         typed = command.parse(line, names) catch _ { panic("the prompt only accepts a valid line") }
-        if @answer(typed) is :stop { return }
+        if @answer_until_ctrl_c(typed) is :stop { return }
       }
       :interrupted => {}
       :eof => return
@@ -77,7 +79,7 @@ fn Shell.run_lines(self) -> u8 {
       continue
     }
 
-    if @answer(typed) is :stop { break }
+    if @answer(typed, text => Console.print(text)) is :stop { break }
   }
 
   exit_code
@@ -85,22 +87,40 @@ fn Shell.run_lines(self) -> u8 {
 
 type Next = carry_on | stop
 
-fn Shell.answer(self, typed: Command) -> Next {
+type Canceled {}
+
+// How long an answer has to stop after Ctrl-C, before the signal ends the whole program.
+const grace = 1m
+
+// A list can have millions of lines, so Ctrl-C returns to the prompt and keeps the session.
+fn Shell.answer_until_ctrl_c(self, typed: Command) -> Next {
+  sockets.until_signal([:int], grace, () => {
+    @answer(typed, line => print_unless_canceled(line)) catch Canceled(_) {
+      Console.print("\nInterrupted, so this answer is incomplete.")
+      Next.carry_on
+    }
+  }).0
+}
+
+fn print_unless_canceled(line: Str) {
+  if not tasks.yield_now() { fail Canceled {} }
+  Console.print(line)
+}
+
+fn Shell.answer<E>(self, typed: Command, print: fn(Str) fails E) -> Next {
   match typed {
     :blank => {}
-    :keyword(:traces) => @list_traces()
-    :keyword(:help) => Console.print(command.help)
+    :keyword(:traces) => @list_traces(print)
+    :keyword(:help) => print(command.help)
     :keyword(:quit) => return :stop
     :size(rate, chosen) => for name, loaded in @traces {
-      if chosen is none or chosen == name {
-        report.write(name, loaded, rate, line => Console.print(line))
-      }
+      if chosen is none or chosen == name { report.write(name, loaded, rate, print) }
     }
   }
 
   :carry_on
 }
 
-fn Shell.list_traces(self) {
-  for name, loaded in @traces { Console.print("{name}: {loaded.summary()}") }
+fn Shell.list_traces<E>(self, print: fn(Str) fails E) {
+  for name, loaded in @traces { print("{name}: {loaded.summary()}") }
 }
