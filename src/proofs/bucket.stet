@@ -54,16 +54,6 @@ proof fn peak_decides_every_depth(packets: [Packet], rate: Int, depth: Int) {
     shortfall_is_excess(packets, rate, depth, i)
   }
 
-  prove every i in 0..packets.size {
-    shortfall_at(packets, rate, depth - 1, i) <= microbits_in(1)
-  } by {
-    shortfall_is_excess(packets, rate, depth - 1, i)
-  }
-
-  prove every i in 0..packets.size { packets[i].size <= depth } by {
-    prove backlog(packets, rate, i) >= microbits_in(packets[i].size)
-  }
-
   prove every smaller in 0..depth { not passes(packets, rate, smaller) } by {
     prove every i in 0..packets.size {
       if passes(packets, rate, smaller) { backlog(packets, rate, i) <= microbits_in(smaller) }
