@@ -1,3 +1,46 @@
 # Burst Envelope Shell
 
-Finds the smallest token bucket that passes an arrival trace. SPEC.md describes it.
+Sizes a token-bucket policer. Load some arrival traces and type a rate, and it gives the smallest
+burst (bucket depth) that passes every packet, and lists the packets that one byte less would drop.
+
+Build it with `stet build`, and name one or more traces:
+
+    $ tmp/main traces/uplink.csv traces/voice.txt
+    uplink: 7 packets, 9,064 bytes over 20,206 us
+    voice: 5 packets, 1,000 bytes over 80,000 us
+    Type a rate such as 10 Mbit/s, then a name for just one trace. Or type help.
+    rate> 10 Mbit/s uplink
+    uplink at 10 Mbit/s needs a burst of 4244 bytes.
+    A burst of 4243 bytes drops 1 of 7 packets:
+      packet  time (us)  size (bytes)  shortfall (bytes)
+           3        205          1500  0.75
+
+- **A trace** has a line for each packet, in time order: its time in whole microseconds and its size
+  in bytes, with spaces or a comma between them. `#` starts a comment.
+- **A rate** is a number and a unit, such as `2.5 Gbit/s`, `100Mbps` or `1.25 MB/s`. The units are
+  `bit/s`, `bps` and `B/s` (bytes), each with an optional `k`, `M`, `G` or `T` (powers of 1000).
+  With no name after it, it's answered for every trace.
+- **At the prompt,** Tab completes a unit or a name, and Up and Ctrl-R recall earlier lines. A
+  mistake turns red as you type it, and Enter is refused until the line is valid. Ctrl-C discards
+  the line or stops a long list. The other commands are `traces`, `help` and `quit`.
+- **From a pipe,** it reads the same commands:
+
+      echo '80 kbit/s' | tmp/main traces/voice.txt
+
+## What's proved
+These hold for every loaded trace and every rate, against the policer that src/policer.stet defines.
+Its bucket starts full, and a dropped packet takes no tokens.
+
+- The depth passes the whole trace, and every smaller depth drops a packet.
+- The depth is never below the largest packet, and no stretch of the trace has more bytes than the
+  rate earns in that time plus the depth.
+- The drops that are found are exactly those at one byte less, in order, each with its exact
+  shortfall. There's at least one, and none is short by more than a byte.
+- That calculation never rounds or overflows, can't panic, and always finishes.
+
+## What's only tested
+Reading traces and rates, picking a trace by its name, printing the answer, and the prompt. One test
+checks the printed depth and drops for a million packets over more than three days, at rates up to a
+terabit per second, against a separate policer.
+
+A trace's order and the ranges of its numbers are checked as it's loaded.
