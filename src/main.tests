@@ -6,6 +6,9 @@ fn with_traces(scene: fn()) {
   files = [
     ("uplink.csv", "0,1500\n100,1500\n200,1500\n10000,64\n"),
     ("voice.txt", "# time size\r\n0 200\r\n20000 200"),
+    ("up.csv", "0,64\n"),
+    ("UP.csv", "0,65\n"),
+    ("link.csv", "0,66\n"),
     ("empty.txt", "# time size\n"),
     ("unsorted.txt", "# time size\n5 64\n4 64\n"),
   ]
@@ -61,6 +64,18 @@ test "a rate is answered for every trace, or for the one that's named" with scen
     expect run_lines("10 Mbit/s\n") == CommandResult { stdout: uplink_report + voice_report }
     expect run_lines("1.25MB/s voice\n\n10Mbps uplink")
       == CommandResult { stdout: voice_report + uplink_report }
+  })
+}
+
+fn depth_lines(ran: CommandResult) -> List<Text> {
+  ran.stdout.lines().filter(line => line.contains(" needs ")).map(line => copy line)
+}
+
+test "a name picks only its own trace, however like it the others are" with scenarios {
+  (name, depth) = each(("up", 64), ("UP", 65), ("link", 66), ("uplink", 4564))
+  with_traces(() => {
+    ran = run_command("up.csv uplink.csv UP.csv link.csv", input: "0 bps {name}\n")
+    expect depth_lines(ran) == ["{name} at 0 bit/s needs a burst of {depth} bytes."]
   })
 }
 

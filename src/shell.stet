@@ -108,6 +108,22 @@ fn print_unless_canceled(line: Str) {
 }
 
 fn Shell.answer<E>(self, typed: Command, print: fn(Str) fails E) -> Next {
+  // A report is for a trace that was asked for, under its own name and at the rate that was typed.
+  claim before report.write(name, loaded, rate, _) {
+    typed is :size(typed_rate, chosen)
+      and rate == typed_rate
+      and (chosen is none or chosen == name)
+      and @traces.get(name) == loaded
+  }
+
+  // Each of those is answered, once.
+  claim before report.write(name, _, _, _) { report.write(name: name) never called }
+  claim if succeeds and typed is :size(_, chosen) {
+    every name, _ in @traces {
+      if chosen is none or chosen == name { report.write(name: name) returned _ }
+    }
+  }
+
   match typed {
     :blank => {}
     :keyword(:traces) => @list_traces(print)
