@@ -43,12 +43,30 @@ fn load_trace(file: cli.File) -> Trace {
   loaded
 }
 
+spec fn was_loaded(file: cli.File, loaded: Trace) -> Bool {
+  any load_trace(source) returned found { source == file and found == loaded }
+}
+
 fn load_traces(files: [cli.File]) -> Map<Text, Trace> {
+  // No trace is lost to another: each file's is there, in order and under its own name.
+  claim if succeeds {
+    result.size == files.size
+      and names.for_files(files.map(file => copy file.text())) == result.keys()
+      and every i, loaded in result.values() { was_loaded(files[i], loaded) }
+  }
+
   trace_names = names.for_files(files.map(file => copy file.text()))
     else fail LoadError { message: "two traces have the same name" }
 
   var traces = Map<Text, Trace>()
-  for i, file in files { traces[trace_names[i]] = load_trace(file) }
+  for i, file in files {
+    invariant traces.keys() == trace_names[..i]
+    invariant every k, loaded in traces.values() { was_loaded(files[k], loaded) }
+
+    prove not traces.has(trace_names[i])
+    traces[trace_names[i]] = load_trace(file)
+  }
+
   traces
 }
 

@@ -9,6 +9,8 @@ fn with_traces(scene: fn()) {
     ("up.csv", "0,64\n"),
     ("UP.csv", "0,65\n"),
     ("link.csv", "0,66\n"),
+    ("mon/link.csv", "0,67\n"),
+    ("tue/link.csv", "0,68\n"),
     ("empty.txt", "# time size\n"),
     ("unsorted.txt", "# time size\n5 64\n4 64\n"),
   ]
@@ -76,6 +78,19 @@ test "a name picks only its own trace, however like it the others are" with scen
   with_traces(() => {
     ran = run_command("up.csv uplink.csv UP.csv link.csv", input: "0 bps {name}\n")
     expect depth_lines(ran) == ["{name} at 0 bit/s needs a burst of {depth} bytes."]
+  })
+}
+
+test "no trace is lost to another with the same file name" with scenarios {
+  with_traces(() => {
+    ran = run_command("mon/link.csv tue/link.csv up.csv", input: "0 bps\n1 bps tue/link.csv\n")
+    expect depth_lines(ran) == [
+      "mon/link.csv at 0 bit/s needs a burst of 67 bytes.",
+      "tue/link.csv at 0 bit/s needs a burst of 68 bytes.",
+      "up.csv at 0 bit/s needs a burst of 64 bytes.",
+      "tue/link.csv at 1 bit/s needs a burst of 68 bytes.",
+    ]
+    expect_refused("link.csv up.csv link.csv", "two traces have the same name")
   })
 }
 

@@ -4,6 +4,19 @@ import printf
 // Names each file by its stem, as "uplink" for captures/uplink.csv. If two stems are the same, it
 // uses the whole paths instead, and returns none if two of those are the same too.
 pub fn for_files(paths: [Text]) -> List<Text>? {
+  // Each file gets a name, and no two get the same one.
+  claim if result is some(names) {
+    names.size == paths.size and names.all_distinct(name => name)
+  }
+
+  // A name comes from its own file's path.
+  claim if result is some(names) {
+    every i, path in paths { names[i] == typable(stem(path)) or names[i] == typable(path) }
+  }
+
+  // Paths that can be told apart are never refused.
+  claim if result is none { not paths.all_distinct(path => typable(path)) }
+
   if_distinct(paths.map(path => typable(stem(path))))
     else if_distinct(paths.map(path => typable(path)))
 }
@@ -25,5 +38,10 @@ expect for_files(["captures/uplink.csv", "a.b.txt", "v1.0/core", ".hidden"])
   == ["uplink", "a.b", "core", ".hidden"]
 
 expect for_files(["mon/link.csv", "tue/link.csv"]) == ["mon/link.csv", "tue/link.csv"]
+
+expect for_files(["mon/link.csv", "tue/link.csv", "core.csv"])
+  == ["mon/link.csv", "tue/link.csv", "core.csv"]
+
 expect for_files(["link.csv", "link.csv"]) is none
+expect for_files(["link.csv", "core.csv", "link.csv"]) is none
 expect for_files(["a\nb .csv"]) == ["a\u{fffd}b"]
