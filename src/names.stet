@@ -27,8 +27,12 @@ fn stem(path: Str) -> Str {
   if before_extension.is_blank() { file_name } else { before_extension }
 }
 
-// A name is printed, and is typed on a line whose ends are trimmed.
-fn typable(name: Str) -> Text { printf.replace_control_chars(name.trim()) }
+// A name is printed, and is typed on a line whose ends are trimmed. An empty one couldn't be typed,
+// since a rate with no name is for every trace.
+fn typable(name: Str) -> Text {
+  trimmed = name.trim()
+  if trimmed.is_empty() { "unnamed" } else { printf.replace_control_chars(trimmed) }
+}
 
 fn if_distinct(take names: List<Text>) -> List<Text>? {
   if Set.of(names).size == names.size { names } else { none }
