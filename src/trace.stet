@@ -12,6 +12,7 @@ pub type Trace { pub readonly packets: List<Packet> = [], pub readonly total_byt
   claim @total_bytes == @packets.sum(packet => packet.size)
 
 pub table Problem | message: Str {
+  bare_return     | "a line must end with LF or CR LF, and not with CR alone"
   not_two_fields  | "expected a time in microseconds and a size in bytes"
   bad_time        | "the time must be a whole number of microseconds, below 2^64"
   bad_size        | "the size must be a whole number of bytes, from 1 to below 2^64"
@@ -31,6 +32,9 @@ pub fn Trace.add(edit self, packet: Packet) {
 
 // Adds the packet on a line such as "1200 64" or "1200,64". A # starts a comment.
 pub fn Trace.add_line(edit self, line: [u8]) {
+  // In a file whose lines end with CR alone, a comment would hide all the packets after it.
+  if line.trim().has('\r') { fail Problem.bare_return }
+
   content = line.cut('#').0.trim()
   if content.is_empty() { return }
 

@@ -17,6 +17,16 @@ test "packets that share a time keep their order" {
   expect read("5 2\n5 1").packets == [Packet { time: 5, size: 2 }, Packet { time: 5, size: 1 }]
 }
 
+test "a comment can't hide packets behind a CR" {
+  expect read(
+    each("0 100 # first\r5 200\r", "# time size\r0 100\n5 200", "5 \r64")
+  ) fails :bare_return
+}
+
+test "a doubled CR at the end of a line is harmless" {
+  expect read("# time size\r\r\n5 64\r\r\n").packets == [Packet { time: 5, size: 64 }]
+}
+
 test "a line needs exactly two fields" {
   expect read(each("5", "5 64 1", "5,,64", "5,64,", "1,000 64")) fails :not_two_fields
 }
