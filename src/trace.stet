@@ -1,4 +1,7 @@
 // Arrival traces, and the text format that they're read from.
+must not panic
+
+import ./trace_format { form_a_trace, is_valid_line, packet_in, packets_on }
 
 pub type PacketSize = u64 where it >= 1
 
@@ -24,6 +27,7 @@ pub fn Trace.new() -> Trace { Trace {} }
 
 pub fn Trace.add(edit self, packet: Packet) {
   claim @packets == if succeeds { old @packets + [packet] } else { old @packets }
+  claim succeeds == form_a_trace(old @packets + [packet])
 
   if @packets.last() is some(last) and packet.time < last.time { fail Problem.out_of_order }
   @total_bytes = @total_bytes.checked_add(packet.size) else fail Problem.too_many_bytes
@@ -32,25 +36,34 @@ pub fn Trace.add(edit self, packet: Packet) {
 
 // Adds the packet on a line such as "1200 64" or "1200,64". A # starts a comment.
 pub fn Trace.add_line(edit self, line: [u8]) {
+  claim @packets == if succeeds { old @packets + packets_on(line) } else { old @packets }
+  claim succeeds == (is_valid_line(line) and form_a_trace(old @packets + packets_on(line)))
+
   // In a file whose lines end with CR alone, a comment would hide all the packets after it.
   if line.trim().has('\r') { fail Problem.bare_return }
 
   content = line.cut('#').0.trim()
-  if content.is_empty() { return }
+  if not content.is_empty() { @add(parse_packet(content)) }
+}
+
+fn parse_packet(content: [u8]) -> Packet {
+  claim if succeeds { packet_in(content) == result } else { packet_in(content) is none }
 
   (time_digits, size_digits) = two_fields(content) else fail Problem.not_two_fields
   time = time_digits.to_u64() else fail Problem.bad_time
   number = size_digits.to_u64() else fail Problem.bad_size
   size = PacketSize.of(number) else fail Problem.bad_size
-  @add(Packet { time, size })
+  Packet { time, size }
 }
 
+const blanks = ascii_set(" \t")
 const separators = ascii_set(" \t,")
 
 fn two_fields(content: [u8]) -> ([u8], [u8])? {
   end = try content.find_in(separators)
-  rest = content[end..].trim_start()
-  second = (rest.strip_prefix(",") else rest).trim_start()
+  comma = content.skip(end, blanks)
+  start = if content.get(comma) == ',' { content.skip(comma + 1, blanks) } else { comma }
+  second = content[start..]
   if second.find_in(separators) is none { (content[..end], second) } else { none }
 }
 

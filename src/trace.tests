@@ -37,7 +37,9 @@ test "a time is a whole number that fits" {
 }
 
 test "a size is a whole number that fits, and isn't zero" {
-  expect read(each("5 0", "5 -1", "5 1.5", "5,", "5 18446744073709551616")) fails :bad_size
+  expect read(
+    each("5 0", "5 \u{c}64", "5 -1", "5 1.5", "5,", "5 18446744073709551616")
+  ) fails :bad_size
 }
 
 expect read("5 64\n4 64") fails :out_of_order

@@ -1,0 +1,41 @@
+// What the text of a trace means, for the claims about reading one. None of this is built.
+import ./trace { Packet }
+
+const digits = ascii_set("0123456789")
+const gap_bytes = ascii_set(" \t,")
+
+// The number that these digits spell, if there's nothing else and it's below 2^64.
+spec fn number_in(text: [u8]) -> u64? {
+  if text.size == 0 or not every byte in text { '0' <= byte <= '9' } { return none }
+  value = value_of_digits(text, 10)
+  if value < 1 << 64 { u64(value) } else { none }
+}
+
+// A packet is written as its time, a gap with at most one comma, and its size.
+pub spec fn packet_in(content: [u8]) -> Packet? {
+  gap_start = content.skip(0, digits)
+  gap_end = content.skip(gap_start, gap_bytes)
+  time = number_in(content[..gap_start]) else return none
+  size = number_in(content[gap_end..]) else return none
+  if size == 0 or content[gap_start..gap_end].count_of(',') > 1 { return none }
+  Packet { time, size }
+}
+
+// A line without its comment, or the spaces around it.
+spec fn content_of(line: [u8]) -> [u8] { line.cut('#').0.trim() }
+
+pub spec fn is_valid_line(line: [u8]) -> Bool {
+  not line.trim().has('\r')
+    and (content_of(line).size == 0 or packet_in(content_of(line)) is not none)
+}
+
+// The line's packet, if it has one.
+pub spec fn packets_on(line: [u8]) -> [Packet] {
+  if packet_in(content_of(line)) is some(packet) { [packet] } else { [] }
+}
+
+// Whether the packets are in time order, and have fewer than 2^64 bytes in all.
+pub spec fn form_a_trace(packets: [Packet]) -> Bool {
+  (every i in 1..packets.size { packets[i - 1].time <= packets[i].time })
+    and packets.sum(packet => packet.size) < 1 << 64
+}
