@@ -8,7 +8,8 @@ import io
 import system
 import ./names
 import ./shell { Shell }
-import ./trace { Problem, Trace }
+import ./trace { Trace }
+import ./trace_file { BadLine }
 
 // Finds the smallest token bucket that passes an arrival trace, at each rate that you type.
 data Options {
@@ -23,14 +24,16 @@ Options is cli.Cli { files as "TRACE" }
 type LoadError { message: Text }
 
 fn load_trace(file: cli.File) -> Trace {
-  var loaded = Trace.new(), line_number = 0
-  io.reader(file.path()).each_line(line => {
-    line_number += 1
-    loaded.add_line(line)
-  }) catch e {
+  claim if succeeds {
+    any trace_file.read(path) returned found { path == file.path() and found == result }
+  }
+
+  claim succeeds == any trace_file.read(_) returned found { not found.packets.is_empty() }
+
+  loaded = trace_file.read(file.path()) catch e {
     fail LoadError {
       message: match e {
-        Problem(problem) => "{file.text()}: line {line_number}: {problem.message}"
+        BadLine(line) => "{file.text()}: line {line.number}: {line.problem.message}"
         io.Error(error) => "{error.unquoted()}"
       },
     }
@@ -71,6 +74,10 @@ fn load_traces(files: [cli.File]) -> Map<Text, Trace> {
 }
 
 fn main() -> u8 {
+  claim before Shell.run(shell) {
+    any load_traces(_) returned traces { identical(shell.traces, traces) }
+  }
+
   options = cli.read<Options>("burst") catch e { return cli.report(e) }
   traces = load_traces(options.files) catch e {
     return io.report(2, "burst: {system.unquoted_line(e.message)}")

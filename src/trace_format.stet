@@ -39,3 +39,20 @@ pub spec fn form_a_trace(packets: [Packet]) -> Bool {
   (every i in 1..packets.size { packets[i - 1].time <= packets[i].time })
     and packets.sum(packet => packet.size) < 1 << 64
 }
+
+pub const byte_order_mark: [u8] = [0xef, 0xbb, 0xbf]
+
+// The CR of a CR LF stays on its line, where it counts as a space.
+pub spec fn lines_of(contents: [u8]) -> [List<u8>] {
+  (contents.strip_prefix(byte_order_mark) else contents).parts('\n')
+}
+
+pub spec fn packets_of(lines: [List<u8>]) -> [Packet] { lines.flat_map(line => packets_on(line)) }
+
+pub spec fn are_valid_lines(lines: [List<u8>]) -> Bool {
+  every line in lines { is_valid_line(line) }
+}
+
+pub spec fn is_valid_file(contents: [u8]) -> Bool {
+  are_valid_lines(lines_of(contents)) and form_a_trace(packets_of(lines_of(contents)))
+}

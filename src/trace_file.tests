@@ -1,0 +1,46 @@
+import system { FakeDisk }
+
+with Fs, Disk, FileInfo, FileControl = FakeDisk.new()
+
+fn read_back(contents: Str) -> List<Packet> {
+  Fs.files["link.csv"] = copy contents.bytes
+  read("link.csv").packets
+}
+
+const two_packets: List<Packet> = [Packet { time: 0, size: 64 }, Packet { time: 5, size: 1500 }]
+
+test "a byte-order mark, CR LF and a missing last LF change nothing" {
+  ending = each("\n", "\r\n")
+  contents = "{each("", "\u{feff}")}0 64{ending}5,1500{each("", ending, ending.repeat(2))}"
+  expect read_back(contents) == two_packets
+}
+
+test "a file may be shorter than a byte-order mark" {
+  expect read_back(each("", "\n", "#")).is_empty()
+  expect read_back("7") fails BadLine { number: 1, problem: :not_two_fields }
+}
+
+test "a line is whole wherever a buffer ends" {
+  // The first buffer has 4,096 bytes, and none has more than 65,536.
+  shortest = each(4080, 200_000)
+  for comment_size in shortest..shortest + 20 {
+    expect read_back("#{"-".repeat(comment_size)}\r\n0 64\r\n5,1500\r\n") == two_packets
+  }
+}
+
+test "a bad line's number counts comments and blank lines, and a long line once" {
+  expect read_back("#{"-".repeat(10_000)}\n\n5 64\r\n4 64\n6 64\n") fails BadLine {
+    number: 4,
+    problem: :out_of_order,
+  }
+}
+
+test "a disk that fails never gives part of a trace" {
+  var contents = ""
+  for time in 0..3000 { contents.add("{time} 1500\n") }
+  Fs.files["link.csv"] = contents.into_bytes()
+  simulate(() => {
+    loaded = read("link.csv") catch io.Error(_) { return }
+    expect (loaded.packets.size, loaded.total_bytes) == (3000, 4_500_000)
+  })
+}
