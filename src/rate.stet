@@ -1,5 +1,10 @@
 // Rates as people type them, such as "2.5 Gbit/s". They're held in whole bits per second.
+must not panic
+
+part proofs/rate
+
 import decimal
+import ./notation { are_digits, bits_per_second, spells_rate }
 
 // One of these is `bits` times ten to the `power`, in bits per second.
 table Unit | symbol: Str | bits: u8 | power: u8 {
@@ -32,24 +37,86 @@ pub fn unit_symbols() -> List<Text> { Unit.all.map(unit => copy unit.symbol) }
 
 // `number` is digits with an optional point, and `symbol` is the unit.
 pub fn parse(number: Str, symbol: Str) -> u64 {
+  // The rate is exactly the number times its unit, and any that fits is accepted.
+  claim if succeeds { spells_rate(number, symbol, result) }
+  claim if fails {
+    every rate: u64 { not spells_rate(number, symbol, rate) }
+  }
+
   (whole, after_point) = number.cut('.')
   if not is_digits(whole) or not is_digits(after_point else "0") { fail Problem.bad_number }
   if symbol.is_empty() { fail Problem.no_unit }
-  unit = Unit.all.first_where(unit => unit.symbol == symbol) else fail Problem.unknown_unit
+  unit = find_unit(symbol) else fail Problem.unknown_unit
 
   // Move the point by the unit's power, and three places more. That's enough for any whole number
   // of bits, since a bit is 0.125 bytes.
-  places = Int(unit.power) + 3
-  fraction = (after_point else "").pad_end(places, '0')
-  if not fraction[places..].bytes.all(digit => digit == '0') { fail Problem.not_whole }
-  thousandths = i128.parse("{whole}{fraction[..places]}") catch _ { fail Problem.too_large }
-
-  millibits = thousandths.checked_mul(unit.bits) else fail Problem.too_large
+  proof unit_moves_point(number, symbol, unit)
+  millibits = move_point(whole, after_point else "", unit.power + 3) * unit.bits
   if millibits % 1000 != 0 { fail Problem.not_whole }
   u64.of(millibits / 1000) else fail Problem.too_large
 }
 
+// No rate has more thousandths of its unit than this.
+const max_count: i128 = 1000 << 64
+
+type Count = i128 where 0 <= it <= max_count
+
+// Returns the number times ten to the `places`.
+fn move_point(whole: Str, fraction: Str, places: u8) -> Count {
+  proved require are_digits(whole) and every digit in fraction.bytes { digit.is_digit() }
+  claim if succeeds { is_moved(whole, fraction, places, result) }
+  claim if fails {
+    every count in 0..=max_count { not is_moved(whole, fraction, places, count) }
+  }
+
+  padded = fraction.pad_end(places, '0')
+  proof one_char_each(fraction)
+  prove padded == fraction.bytes + repeated_byte('0', places - fraction.size)
+  prove every count in 0..=max_count {
+    is_moved(whole, fraction, places, count)
+      == (are_zeros(padded.bytes[places..])
+        and value_of_digits(whole.bytes + padded.bytes[..places], 10) == count)
+  } by {
+    moved_point(whole, fraction, padded, places, count)
+  }
+
+  if not padded[places..].bytes.all(digit => digit == '0') { fail Problem.not_whole }
+  count_in("{whole}{padded[..places]}") else fail Problem.too_large
+}
+
+// A proof isn't told what `i128.parse` does with a number that's too large, so this doesn't use it.
+fn count_in(digits: [u8]) -> Count? {
+  require digits.all(digit => digit.is_digit())
+  claim if result is some(count) {
+    count == value_of_digits(digits, 10)
+  } else {
+    value_of_digits(digits, 10) > max_count
+  }
+
+  var count: Count = 0
+  for at, digit in digits {
+    invariant count == value_of_digits(digits[..at], 10)
+
+    proof valued_on(digits, 10, at + 1)
+    count = try Count.of(count * 10 + (digit - '0'))
+  }
+
+  count
+}
+
+fn find_unit(symbol: Str) -> Unit? {
+  claim if result is some(unit) {
+    bits_per_second(symbol) == unit.bits * pow10(unit.power)
+  } else {
+    bits_per_second(symbol) is none
+  }
+
+  Unit.all.first_where(unit => unit.symbol == symbol)
+}
+
 fn is_digits(text: Str) -> Bool {
+  claim result == are_digits(text)
+
   not text.is_empty() and text.bytes.all(byte => byte.is_digit())
 }
 

@@ -27,6 +27,9 @@ test "a fraction of a bit per second is refused, and not rounded" {
 test "the largest rate" {
   expect parse("18446744073709551615", "bit/s") == u64.max_value()
   expect parse("18446744073709551616", "bit/s") fails :too_large
+  expect parse("18446744.073709551615", "Tbit/s") == u64.max_value()
+  expect parse("18446744.073709551616", "Tbit/s") fails :too_large
+  expect parse("2305843009213693951.875", "B/s") == u64.max_value()
   expect parse("2305843009213693952", "B/s") fails :too_large
   expect parse("9".repeat(each(35, 100)), "B/s") fails :too_large
 }

@@ -1,0 +1,34 @@
+// What numbers and rates mean as people write them, for the claims about reading and printing them.
+// None of this is built, and its arithmetic is exact.
+
+pub spec fn are_digits(text: [u8]) -> Bool {
+  text.size > 0 and every byte in text { '0' <= byte <= '9' }
+}
+
+// Whether the text is a number such as 12 or 12.5 that's exactly `numerator / denominator`.
+pub spec fn spells(text: [u8], numerator: Int, denominator: Int) -> Bool {
+  (whole, after_point) = text.cut('.')
+  fraction = after_point else []
+  are_digits(whole)
+    and (after_point is none or are_digits(fraction))
+    and value_of_digits(whole + fraction, 10) * denominator == numerator * pow10(fraction.size)
+}
+
+// The bits per second in one of this unit, if it is one.
+pub spec fn bits_per_second(symbol: [u8]) -> Int? {
+  if symbol.size == 0 { return none }
+  (scale, base) = match symbol[0] {
+    'k' => (1000, symbol[1..])
+    'M' => (1_000_000, symbol[1..])
+    'G' => (1_000_000_000, symbol[1..])
+    'T' => (1_000_000_000_000, symbol[1..])
+    else => (1, symbol)
+  }
+
+  if base == "bit/s" or base == "bps" { scale } else if base == "B/s" { 8 * scale } else { none }
+}
+
+// Whether the number times its unit is exactly `rate` bits per second.
+pub spec fn spells_rate(number: [u8], symbol: [u8], rate: Int) -> Bool {
+  bits_per_second(symbol) is some(bits) and spells(number, rate, bits)
+}
