@@ -1,4 +1,7 @@
 // What can be typed at the prompt: a rate with an optional trace's name, or a keyword.
+part proofs/command
+
+import ./notation { asks_for, spells_rate }
 import ./rate as rates
 
 pub type Keyword = traces | help | quit
@@ -20,7 +23,21 @@ pub const help = """
 
 // `names` are those of the traces that are loaded.
 pub fn parse(line: Str, names: [Text]) -> Command {
-  claim if succeeds and result is :size(_, some(name)) { names.has(name) }
+  claim if succeeds and result is :size(_, some(name)) { names.has(name) and not name.is_empty() }
+
+  // The rate and the name are those on the line, and no part of it is ignored.
+  claim if succeeds and result is :size(rate, name) { asks_for(line, rate, name else "") }
+
+  // A line that has a rate, and no name or one that's loaded, is taken as that.
+  claim every rate: u64 {
+    every name: Text {
+      if asks_for(line, rate, name) and (name.is_empty() or names.has(name)) {
+        succeeds and result is :size(found, chosen) and found == rate and (chosen else "") == name
+      }
+    }
+  } by {
+    rate_is_not_blank(line, rate, name)
+  }
 
   if line.is_blank() { return :blank }
   if Keyword.from_name(line.trim()) is some(keyword) { return :keyword(keyword) }
@@ -90,6 +107,13 @@ const spaces = ascii_set_where(byte => byte.is_space())
 const ends_number = ascii_set_where(byte => byte.is_space() or byte.is_letter())
 
 fn split(line: Str) -> Fields {
+  claim every rate: u64 {
+    every name: Text {
+      asks_for(line, rate, name)
+        == (spells_rate(result.number, result.unit, rate) and result.name.trim() == name)
+    }
+  }
+
   (number, after_number) = next_field(line.trim_start(), ends_number)
   (unit, name) = next_field(after_number, spaces)
   Fields { number, unit, name }

@@ -22,6 +22,19 @@ expect complaint("10") == "the rate needs a unit, such as Mbit/s"
 expect complaint("10 000 bit/s").starts_with("unknown unit")
 expect complaint("10 Mbit/s up") == "no trace is named \"up\""
 
+test "nothing before or after a rate is ignored" {
+  line = each(
+    "x 10 Mbit/s",
+    "10 Mbit/s uplink 5",
+    "10 Mbit/s uplink upstairs",
+    "10 Mbit/suplink",
+    "10 Mbit/s # a note",
+    "1e3 bps",
+    "help 10 bps",
+  )
+  expect parse(line, loaded) fails Malformed { .. }
+}
+
 test "any line is read or refused" (start: Bool, line: Text) {
   _ = complaint(if start { "1{line}" } else { line })
 }

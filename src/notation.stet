@@ -32,3 +32,17 @@ pub spec fn bits_per_second(symbol: [u8]) -> Int? {
 pub spec fn spells_rate(number: [u8], symbol: [u8], rate: Int) -> Bool {
   bits_per_second(symbol) is some(bits) and spells(number, rate, bits)
 }
+
+const number_bytes = ascii_set("0123456789.")
+const spaces = ascii_set(" \t\n\r\u{c}")
+
+// Whether the line is this rate and then this name, which may be empty, with nothing else but
+// spaces. The unit runs up to the next space.
+pub spec fn asks_for(line: [u8], rate: Int, name: [u8]) -> Bool {
+  text = line.trim_start_chars(spaces)
+  number_end = text.skip(0, number_bytes)
+  after_number = text[number_end..].trim_start_chars(spaces)
+  unit_end = after_number.find_in_or_end(spaces)
+  spells_rate(text[..number_end], after_number[..unit_end], rate)
+    and after_number[unit_end..].trim_chars(spaces) == name
+}
