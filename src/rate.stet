@@ -3,7 +3,7 @@ must not panic
 
 part proofs/rate
 
-import decimal
+import ./fixed_point
 import ./notation { are_digits, bits_per_second, spells_rate }
 
 // One of these is `bits` times ten to the `power`, in bits per second.
@@ -122,12 +122,9 @@ fn is_digits(text: Str) -> Bool {
 
 // Writes the rate exactly, in the largest unit of bits that it has at least one of.
 pub fn format(rate: u64) -> Text {
-  units: [Unit; 4] = [:terabit, :gigabit, :megabit, :kilobit]
-  for unit in units {
-    if rate >= 10.pow(unit.power) {
-      return "{decimal.text(rate, unit.power).without_trailing_zeros()} {unit.symbol}"
-    }
-  }
+  claim result.cut(' ') is (number, some(symbol)) and spells_rate(number, symbol, rate)
 
-  "{rate} {Unit.bit.symbol}"
+  units: [Unit; 4] = [:terabit, :gigabit, :megabit, :kilobit]
+  unit = units.first_where(unit => rate >= 10.pow(unit.power)) else Unit.bit
+  "{fixed_point.text(rate, unit.power)} {unit.symbol}"
 }

@@ -1,7 +1,9 @@
 // The lines that answer a rate.
-import decimal
 import u128 { U128 }
 import ./bucket { Drop }
+import ./fixed_point
+import ./notation { spells }
+import ./policer { microbits_in }
 import ./rate as rates
 import ./trace { Trace }
 
@@ -55,7 +57,8 @@ fn in_bytes(count: u64) -> Text {
 
 // A microbit is 0.000000125 bytes, so nine places are exact.
 fn exact_bytes(microbits: U128) -> Text {
-  require microbits.high == 0  // A shortfall is at most a byte.
+  require microbits.high == 0 and microbits.low <= 8_000_000  // A shortfall is at most a byte.
+  claim spells(result, microbits.value(), microbits_in(1))
 
-  decimal.text(i128(microbits.low) * 125, 9).without_trailing_zeros()
+  fixed_point.text(microbits.low * 125, 9)
 }
