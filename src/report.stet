@@ -1,10 +1,15 @@
 // The lines that answer a rate.
+must not panic
+
+part proofs/report
+
 import u128 { U128 }
 import ./bucket { Drop }
 import ./fixed_point
 import ./notation { spells }
 import ./policer { microbits_in }
 import ./rate as rates
+import ./report_format { counted, is_report_line, is_row }
 import ./trace { Trace }
 
 // A longer list scrolls the depth off a small screen, so the depth is repeated after it.
@@ -15,49 +20,89 @@ const rows_on_a_screen = 20
 pub fn write<E>(name: Str, trace: Trace, rate: u64, print: fn(Str) fails E) {
   require not trace.packets.is_empty()
 
-  sizing = bucket.size_for(trace, rate)
-  answer = "{name} at {rates.format(rate)} needs a burst of {in_bytes(sizing.depth)}."
-  print(answer)
+  // Each line says just what `size_for` found, and no line is left out.
+  claim before emit(line, _) {
+    is_report_line(
+      line,
+      emit.calls.size,
+      name,
+      rates.format(rate),
+      trace.packets,
+      bucket.size_for(trace, rate),
+    )
+  }
 
-  packets = trace.packets.size
-  print(
-    "A burst of {in_bytes(sizing.depth - 1)} drops {sizing.drops.size} of {packets} {if packets == 1 { "packet" } else { "packets" }}:"
+  claim if succeeds {
+    emit.calls.size >= 3 + bucket.size_for(trace, rate).drops.size
+  }
+
+  sizing = bucket.size_for(trace, rate)
+  answer = "{name} at {rates.format(rate)} needs a burst of {in_units(sizing.depth, "byte")}."
+  emit(answer, print)
+
+  packets = in_units(u64(trace.packets.size), "packet")
+  emit(
+    "A burst of {in_units(sizing.depth - 1, "byte")} drops {sizing.drops.size} of {packets}:",
+    print,
   )
-  write_drops(trace, sizing.drops, print)
-  if sizing.drops.size > rows_on_a_screen { print(answer) }
+
+  widths = column_widths(trace, sizing.drops)
+  emit(aligned(headings, widths, "shortfall (bytes)"), print)
+  for at, drop in sizing.drops {
+    invariant emit.calls.size == 3 + at
+
+    emit(row(trace, drop, widths), print)
+  }
+
+  if sizing.drops.size > rows_on_a_screen { emit(answer, print) }
 }
 
-fn write_drops<E>(trace: Trace, drops: [Drop], print: fn(Str) fails E) {
-  headings: [Text; 3] = ["packet", "time (us)", "size (bytes)"]
+// Every line goes through here, because a claim can't name the calls of `print` itself.
+fn emit<E>(line: Str, print: fn(Str) fails E) { print(line) }
+
+const headings: [Text; 3] = ["packet", "time (us)", "size (bytes)"]
+
+fn column_widths(trace: Trace, drops: [Drop]) -> [Int; 3] {
+  proved require every drop in drops { drop.index < trace.packets.size }
+
   var widths = [headings[0].size, headings[1].size, headings[2].size]
   for drop in drops {
-    for column, cell in cells(trace, drop) { widths[column] = max(widths[column], cell.size) }
+    for at, cell in cells(trace, drop) { widths[at] = max(widths[at], cell.size) }
   }
 
-  print("{aligned(headings, widths)}  shortfall (bytes)")
-  for drop in drops {
-    print("{aligned(cells(trace, drop), widths)}  {exact_bytes(drop.shortfall)}")
-  }
+  widths
+}
+
+fn row(trace: Trace, drop: Drop, widths: [Int; 3]) -> Text {
+  proved require drop.index < trace.packets.size and drop.shortfall.value() <= microbits_in(1)
+  claim is_row(result, trace.packets, drop)
+
+  (numbers, shortfall) = (cells(trace, drop), exact_bytes(drop.shortfall))
+  proof spelled_is_word(shortfall, drop.shortfall.value(), microbits_in(1))
+  proof words_of_row(numbers, widths, shortfall)
+  aligned(numbers, widths, shortfall)
 }
 
 fn cells(trace: Trace, drop: Drop) -> [Text; 3] {
+  proved require drop.index < trace.packets.size
+
   packet = trace.packets[drop.index]
   ["{drop.index + 1}", "{packet.time}", "{packet.size}"]
 }
 
-fn aligned(row: [Text; 3], widths: [Int; 3]) -> Text {
-  var line = ""
-  for column, cell in row { line.add("  {cell.pad_start(widths[column])}") }
-  line
+fn aligned(cells: [Text; 3], widths: [Int; 3], last: Str) -> Text {
+  "  {cells[0].pad_start(widths[0])}  {cells[1].pad_start(widths[1])}  {cells[2].pad_start(widths[2])}  {last}"
 }
 
-fn in_bytes(count: u64) -> Text {
-  if count == 1 { "1 byte" } else { "{count} bytes" }
+fn in_units(count: u64, noun: Str) -> Text {
+  claim result == counted(count, noun)
+
+  "{count} {noun}{if count == 1 { "" } else { "s" }}"
 }
 
 // A microbit is 0.000000125 bytes, so nine places are exact.
 fn exact_bytes(microbits: U128) -> Text {
-  require microbits.high == 0 and microbits.low <= 8_000_000  // A shortfall is at most a byte.
+  proved require microbits.value() <= microbits_in(1)
   claim spells(result, microbits.value(), microbits_in(1))
 
   fixed_point.text(microbits.low * 125, 9)

@@ -24,6 +24,15 @@ test "one byte less than the smallest packet is no bucket at all" {
   ]
 }
 
+test "numbers that need all 64 bits are printed whole" {
+  expect report("18446744073709551615 18446744073709551615", u64.max_value()) == [
+    "link at 18446744.073709551615 Tbit/s needs a burst of 18446744073709551615 bytes.",
+    "A burst of 18446744073709551614 bytes drops 1 of 1 packet:",
+    "  packet             time (us)          size (bytes)  shortfall (bytes)",
+    "       1  18446744073709551615  18446744073709551615  1",
+  ]
+}
+
 test "a long list is complete, and the depth is repeated after it" {
   count = each(20, 21)
   var packets = ""
