@@ -1,4 +1,5 @@
 // These tests run the real main on a simulated machine.
+import decimal
 import extra/tui
 import server/scenarios { CommandResult, HostProcess, becomes_true, run_command, start_command }
 
@@ -109,6 +110,94 @@ test "nothing is answered after quit" with scenarios {
   with_traces(() => {
     expect run_lines("quit\n10 Mbit/s\n") == CommandResult {}
     expect run_lines("help\n").stdout.starts_with("10 Mbit/s ")
+  })
+}
+
+// The claims stop at each module's edge, so this follows whole sessions from the files to the
+// output.
+type Arrivals = List<(u8, u8)> where 1 <= it.size <= 30  // each packet's gap, and its size less one
+type Choice = every_trace | first | second
+type Questions = List<(u32, Choice)> where it.size <= 5
+
+// A plain policer, which gives each dropped packet's row, with single spaces.
+fn model_rows(arrivals: Arrivals, rate: Int, depth: Int) -> List<Text> {
+  var tokens = depth * 8_000_000, time = 0, rows = List<Text>()
+  for index, (gap, size_less_one) in arrivals {
+    time += gap
+    size = Int(size_less_one) + 1
+    tokens = min(depth * 8_000_000, tokens + rate * gap)
+    if size * 8_000_000 <= tokens {
+      tokens -= size * 8_000_000
+    } else {
+      shortfall = decimal.text((size * 8_000_000 - tokens) * 125, 9).without_trailing_zeros()
+      rows.push("{index + 1} {time} {size} {shortfall}")
+    }
+  }
+
+  rows
+}
+
+// Tries each depth in turn.
+fn model_answer(name: Str, arrivals: Arrivals, rate: Int) -> List<Text> {
+  var depth = 1
+  while not model_rows(arrivals, rate, depth).is_empty() { depth += 1 }
+
+  rows = model_rows(arrivals, rate, depth - 1)
+  (power, prefix) = match rate {
+    0..=999 => (0, "")
+    1000..=999_999 => (3, "k")
+    1_000_000..=999_999_999 => (6, "M")
+    else => (9, "G")
+  }
+
+  shown_rate = "{decimal.text(rate, power).without_trailing_zeros()} {prefix}bit/s"
+  answer = "{name} at {shown_rate} needs a burst of {plural(depth, "byte")}."
+  lines: List<Text> = [
+    answer,
+    "A burst of {plural(depth - 1, "byte")} drops {rows.size} of {plural(arrivals.size, "packet")}:",
+    "packet time (us) size (bytes) shortfall (bytes)",
+  ]
+  lines + rows + if rows.size > 20 { [answer] } else { [] }
+}
+
+fn plural(count: Int, noun: Str) -> Text {
+  if count == 1 { "1 {noun}" } else { "{count} {noun}s" }
+}
+
+fn trace_text(arrivals: Arrivals) -> Text {
+  var text = "# time size\n", time = 0
+  for (gap, size_less_one) in arrivals {
+    time += gap
+    text.add("{time} {Int(size_less_one) + 1}\n")
+  }
+
+  text
+}
+
+test "a session agrees with a plain policer" (
+  first: Arrivals,
+  second: Arrivals,
+  questions: Questions,
+) with scenarios {
+  var input = "", expected = List<Text>()
+  for (rate, choice) in questions {
+    name = match choice {
+      :every_trace => ""
+      :first => "wan2"
+      :second => "wan"
+    }
+
+    input.add("{rate} bps {name}\n")
+    if choice is not :second { expected.append(model_answer("wan2", first, rate)) }
+    if choice is not :first { expected.append(model_answer("wan", second, rate)) }
+  }
+
+  (first_text, second_text) = (trace_text(first), trace_text(second))
+  files = [("wan2.txt", first_text.bytes), ("wan.txt", second_text.bytes)]
+  scenarios.run(main, autostart: false, files: files, () => {
+    ran = run_command("wan2.txt wan.txt", input: input)
+    expect (ran.exit_code, ran.stderr) == (0, "")
+    expect ran.stdout.lines().map(line => line.words().list().join(" ")) == expected
   })
 }
 
