@@ -74,6 +74,11 @@ fn load_traces(files: [cli.File]) -> Map<Text, Trace> {
 }
 
 fn main() -> u8 {
+  // The shell gets the traces of all the files that were named.
+  claim before load_traces(files) {
+    any cli.read<Options>(_, _, _, _, _) returned options { files == options.files }
+  }
+
   claim before Shell.run(shell) {
     any load_traces(_) returned traces { identical(shell.traces, traces) }
   }

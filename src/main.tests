@@ -276,6 +276,35 @@ test "Ctrl-C discards the line, and Ctrl-D or quit leaves" with scenarios {
   })
 }
 
+const long_name = "core router 7, port 12, from Monday to Friday"
+
+const widest_report = """
+  core router 7, port 12, from Monday to Friday at 999.999999999 Gbit/s needs a burst of 18446744073709426616 bytes.
+  A burst of 18446744073709426615 bytes drops 1 of 2 packets:
+    packet             time (us)          size (bytes)  shortfall (bytes)
+         2  18446744073709551615  18446744073709301615  0.000000125
+
+  """
+
+test "the prompt and a pipe both give the whole answer, however wide" with scenarios {
+  contents = "18446744073709551614 250000\n18446744073709551615 18446744073709301615\n"
+  line = "999.999999999 Gbit/s {long_name}"
+  scenarios.run(
+    main,
+    autostart: false,
+    files: [("wide.txt", "0 1".bytes), (long_name, contents.bytes)],
+    () => {
+      arguments = "wide.txt '{long_name}'"
+      expect run_command(arguments, input: line) == CommandResult { stdout: widest_report }
+
+      shell = start_command(arguments, has_terminal: true)
+      press(shell, "", "rate>")
+      press(shell, "{line}\r", "0.000000125")
+      expect shell.stdout().contains(widest_report)
+    },
+  )
+}
+
 test "a dumb terminal gets plain lines" with scenarios {
   with_traces(() => {
     shell = start_command("TERM=dumb voice.txt", has_terminal: true)

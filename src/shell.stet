@@ -26,6 +26,14 @@ pub fn Shell.run(self) -> u8 {
 }
 
 fn Shell.run_prompt(self) {
+  // What's answered is the line that was just entered.
+  claim before Shell.answer_until_ctrl_c(_, typed) {
+    last read_line returned entered
+      and entered is :text(line)
+      and command.parse(line, @traces.keys()) returns parsed
+      and parsed == typed
+  }
+
   names = @traces.keys()
   var input = prompt.Input.new("rate> ", [])
   loop {
@@ -70,6 +78,14 @@ fn validate(line: Str, names: [Text]) -> ui.Validation {
 // Reads plain lines, for a pipe or a terminal that can't be drawn on. A malformed line is reported,
 // and the lines after it are still answered.
 fn Shell.run_lines(self) -> u8 {
+  // What's answered is the line that was just read.
+  claim before Shell.answer(_, typed, _) {
+    last io.Reader.read_line returned found
+      and found is some(line)
+      and command.parse(line.utf8_lossy(), @traces.keys()) returns parsed
+      and parsed == typed
+  }
+
   names = @traces.keys()
   var input = io.stdin(), line_number = 0, exit_code: u8 = 0
   while input.read_line() is some(line) {

@@ -55,5 +55,8 @@ test "any bytes add at most one packet, or are refused" (line: List<u8>) {
   expect trace.packets.size <= 1
 }
 
+expect read("0 1\n18446744073709551615 18446744073709551614").summary()
+  == "2 packets, 18,446,744,073,709,551,615 bytes over 18,446,744,073,709,551,615 us"
+
 expect read("7 1").summary() == "1 packet, 1 byte over 0 us"
 expect read("1000 1500\n3000 64").summary() == "2 packets, 1,564 bytes over 2,000 us"

@@ -12,6 +12,12 @@ A burst of 2987 bytes drops 1 of 2 packets:
        2        100          1500  0.5
 END
 
+# Input that can't be read isn't taken for its end.
+code=0
+"$PROGRAM" link.txt < . 2> err || code=$?
+[ "$code" = 2 ]
+[ -s err ]
+
 code=0
 "$PROGRAM" missing 2> err || code=$?
 [ "$code" = 2 ]
