@@ -11,6 +11,7 @@ pub fn text(count: u64, places: u8) -> Text {
 
   var units = count, kept = places
   while kept > 0 and units % 10 == 0 {
+    // Dropping a zero from the fraction leaves the number the same.
     invariant units * pow10(places) == count * pow10(kept)
 
     units /= 10
@@ -24,15 +25,10 @@ fn with_point(units: u64, places: u8) -> Text {
   claim spells_digits(result, units, places)
 
   written = "{units}"
-  proof decimal_back(units)
   if places == 0 { return written }
 
   digits = "{"0".repeat(max(places + 1 - written.size, 0))}{written}"
-  prove are_digits(digits) and digits.size > places
   proof leading_zeros(digits.bytes[..digits.size - written.size], written)
-  prove value_of_digits(digits, 10) == units
   point = digits.size - places
-  proof cut_at_point(digits.bytes[..point], digits.bytes[point..])
-  prove digits.bytes[..point] + digits.bytes[point..] == digits.bytes
   "{digits[..point]}.{digits[point..]}"
 }

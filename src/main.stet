@@ -64,9 +64,7 @@ fn load_traces(files: [cli.File]) -> Map<Text, Trace> {
   var traces = Map<Text, Trace>()
   for i, file in files {
     invariant traces.keys() == trace_names[..i]
-    invariant every k, loaded in traces.values() { was_loaded(files[k], loaded) }
 
-    prove not traces.has(trace_names[i])
     traces[trace_names[i]] = load_trace(file)
   }
 

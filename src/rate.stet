@@ -95,8 +95,6 @@ fn count_in(digits: [u8]) -> Count? {
 
   var count: Count = 0
   for at, digit in digits {
-    invariant count == value_of_digits(digits[..at], 10)
-
     proof valued_on(digits, 10, at + 1)
     count = try Count.of(count * 10 + (digit - '0'))
   }

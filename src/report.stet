@@ -48,11 +48,7 @@ pub fn write<E>(name: Str, trace: Trace, rate: u64, print: fn(Str) fails E) {
 
   widths = column_widths(trace, sizing.drops)
   emit(aligned(headings, widths, "shortfall (bytes)"), print)
-  for at, drop in sizing.drops {
-    invariant emit.calls.size == 3 + at
-
-    emit(row(trace, drop, widths), print)
-  }
+  for drop in sizing.drops { emit(row(trace, drop, widths), print) }
 
   if sizing.drops.size > rows_on_a_screen { emit(answer, print) }
 }
@@ -78,7 +74,6 @@ fn row(trace: Trace, drop: Drop, widths: [Int; 3]) -> Text {
   claim is_row(result, trace.packets, drop)
 
   (numbers, shortfall) = (cells(trace, drop), exact_bytes(drop.shortfall))
-  proof spelled_is_word(shortfall, drop.shortfall.value(), microbits_in(1))
   proof words_of_row(numbers, widths, shortfall)
   aligned(numbers, widths, shortfall)
 }

@@ -6,8 +6,6 @@ proof fn digit_is_not_blank(line: Str, at: Int) {
   claim not line.is_blank()
 
   utf8_chars_cut(line, at)
-  prove utf8_chars(line.bytes[at..])[0] == line[at]
-  prove utf8_chars(line)[utf8_chars(line.bytes[..at]).size] == line[at]
 }
 
 proof fn rate_is_not_blank(line: Str, rate: Int, name: [u8]) {

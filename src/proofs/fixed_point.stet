@@ -16,14 +16,8 @@ proof fn leading_zeros(zeros: [u8], digits: [u8]) {
   claim value_of_digits(zeros + digits, 10) == value_of_digits(digits, 10)
 
   if digits.size > 0 {
-    prove (zeros + digits)[..zeros.size + digits.size - 1] == zeros + digits[..digits.size - 1]
     leading_zeros(zeros, digits[..digits.size - 1])
   } else if zeros.size > 0 {
     leading_zeros(zeros[..zeros.size - 1], digits)
   }
-}
-
-proof fn cut_at_point(whole: [u8], fraction: [u8]) {
-  require are_digits(whole)
-  claim (whole + ['.'] + fraction).cut('.') == (whole, some(fraction))
 }

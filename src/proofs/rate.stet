@@ -11,10 +11,7 @@ proof fn joined_digits(left: [u8], right: [u8]) {
   claim value_of_digits(left + right, 10)
     == value_of_digits(left, 10) * pow10(right.size) + value_of_digits(right, 10)
 
-  if right.size > 0 {
-    prove (left + right)[..left.size + right.size - 1] == left + right[..right.size - 1]
-    joined_digits(left, right[..right.size - 1])
-  }
+  if right.size > 0 { joined_digits(left, right[..right.size - 1]) }
 }
 
 spec fn are_zeros(digits: [u8]) -> Bool {
@@ -29,11 +26,6 @@ proof fn range_of_digits(digits: [u8]) {
   if digits.size > 0 { range_of_digits(digits[..digits.size - 1]) }
 }
 
-proof fn same_multiples(a: Int, b: Int, rest: Int, step: Int) {
-  require 0 <= rest < step
-  claim (a * step + rest == b * step) == (a == b and rest == 0)
-}
-
 // The number times ten to the `places` is whole just when there are only zeros after that many
 // places, and then the digits up to there spell it.
 proof fn moved_point(whole: [u8], fraction: [u8], padded: [u8], places: Int, count: Int) {
@@ -44,29 +36,14 @@ proof fn moved_point(whole: [u8], fraction: [u8], padded: [u8], places: Int, cou
 
   if fraction.size <= places {
     zeros = repeated_byte('0', places - fraction.size)
-    prove whole + padded[..places] == (whole + fraction) + zeros
     joined_digits(whole + fraction, zeros)
     range_of_digits(zeros)
     pow10_of_sum(fraction.size, zeros.size)
-    same_multiples(value_of_digits(whole + padded[..places], 10), count, 0, pow10(fraction.size))
   } else {
     (kept, beyond) = (whole + padded[..places], padded[places..])
-    prove whole + fraction == kept + beyond
     joined_digits(kept, beyond)
     range_of_digits(beyond)
     pow10_of_sum(places, beyond.size)
-    same_multiples(
-      value_of_digits(whole + fraction, 10),
-      count * pow10(beyond.size),
-      0,
-      pow10(places),
-    )
-    same_multiples(
-      value_of_digits(kept, 10),
-      count,
-      value_of_digits(beyond, 10),
-      pow10(beyond.size),
-    )
   }
 }
 
@@ -90,6 +67,5 @@ proof fn unit_moves_point(number: [u8], symbol: [u8], unit: Unit) {
       == is_moved(whole, after_point else [], unit.power + 3, rate * (1000 / unit.bits))
   } by {
     pow10_of_sum(unit.power, 3)
-    cases unit.bits == 1
   }
 }

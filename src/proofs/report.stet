@@ -11,15 +11,6 @@ spec fn stands_apart(text: [u8]) -> Bool { text.size == 0 or text[0] == ' ' }
 proof fn first_word(gap: [u8], word: [u8], rest: [u8]) {
   require (every byte in gap { byte == ' ' }), is_word(word), stands_apart(rest)
   claim (gap + word + rest).word_list() == [word] + rest.word_list()
-
-  line = gap + word + rest
-  prove line[gap.size] == word[0]
-  prove line.word_start(0) == gap.size
-  prove every i in gap.size..gap.size + word.size { line[i] > ' ' }
-  prove if rest.size > 0 { line[gap.size + word.size] == ' ' }
-  prove line.word_end(gap.size + 1) == gap.size + word.size
-  prove line[gap.size..gap.size + word.size] == word
-  prove line[gap.size + word.size..] == rest
 }
 
 spec fn column(word: [u8], width: Int) -> [u8] { "  " + word.pad_start(width, ' ') }
@@ -31,12 +22,7 @@ proof fn first_column(word: [u8], width: Int, rest: [u8]) {
 
   gap = "  " + repeated_byte(' ', width - word.char_count())
   prove column(word, width) == gap + word
-  first_word(gap, word, rest)
-}
-
-proof fn spelled_is_word(text: [u8], numerator: Int, denominator: Int) {
-  require spells(text, numerator, denominator)
-  claim is_word(text)
+  first_word(gap, word, rest)  // The padding only widens the gap.
 }
 
 proof fn words_of_row(cells: [Text; 3], widths: [Int; 3], last: [u8]) {

@@ -57,9 +57,7 @@ proof fn one_more_line(
   claim follows_from_line(contents, position, packets, line, is_last)
 
   rest = if is_last { [] } else { contents[position + line.size + 1..].parts('\n') }
-  prove contents[position..].find_or_end('\n') == line.size
   prove contents[position..].parts('\n') == [line] + rest
   first_line(line, rest)
-  prove packets_of(lines_of(contents)) == (packets + packets_on(line)) + packets_of(rest)
   start_of_a_trace(packets + packets_on(line), packets_of(rest))
 }
