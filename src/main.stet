@@ -58,6 +58,10 @@ fn load_traces(files: [cli.File]) -> Map<Text, Trace> {
       and every i, loaded in result.values() { was_loaded(files[i], loaded) }
   }
 
+  claim if fails {
+    names.for_files(files.map(file => copy file.text())) is none or load_trace failed _
+  }
+
   trace_names = names.for_files(files.map(file => copy file.text()))
     else fail LoadError { message: "two traces have the same name" }
 

@@ -5,11 +5,12 @@ import io
 import system
 import ./trace { Packet, Problem, Trace }
 import ./trace_format {
-  are_valid_lines, byte_order_mark, form_a_trace, is_valid_file, is_valid_line, packets_on,
-  lines_of, packets_of,
+  are_valid_lines, form_a_trace, is_valid_file, is_valid_line, packets_on, lines_of, packets_of,
 }
 
 pub data BadLine { number: Int, problem: Problem }
+
+const byte_order_mark: [u8] = [0xef, 0xbb, 0xbf]
 
 // This finds the lines itself, because a proof can't follow `each_line`.
 pub fn read(path: Path) -> Trace {

@@ -40,11 +40,10 @@ pub spec fn form_a_trace(packets: [Packet]) -> Bool {
     and packets.sum(packet => packet.size) < 1 << 64
 }
 
-pub const byte_order_mark: [u8] = [0xef, 0xbb, 0xbf]
-
-// The CR of a CR LF stays on its line, where it counts as a space.
+// A byte-order mark isn't part of the first line. The CR of a CR LF stays on its line, where it
+// counts as a space.
 pub spec fn lines_of(contents: [u8]) -> [List<u8>] {
-  (contents.strip_prefix(byte_order_mark) else contents).parts('\n')
+  (contents.strip_prefix("\u{feff}") else contents).parts('\n')
 }
 
 pub spec fn packets_of(lines: [List<u8>]) -> [Packet] { lines.flat_map(line => packets_on(line)) }
