@@ -28,8 +28,8 @@ Build it with `stet build`, and name one or more traces:
       echo '80 kbit/s' | tmp/main traces/voice.txt
 
 ## What's proved
-These hold for every loaded trace and every rate, against the policer that src/policer.stet defines.
-Its bucket starts full, and a dropped packet takes no tokens.
+**The calculation.** These hold for every loaded trace and every rate, against the policer that
+src/policer.stet defines. Its bucket starts full, and a dropped packet takes no tokens.
 
 - The depth passes the whole trace, and every smaller depth drops a packet.
 - The depth is never below the largest packet, and no stretch of the trace has more bytes than the
@@ -38,9 +38,41 @@ Its bucket starts full, and a dropped packet takes no tokens.
   shortfall. There's at least one, and none is short by more than a byte.
 - That calculation never rounds or overflows, can't panic, and always finishes.
 
-## What's only tested
-Reading traces and rates, picking a trace by its name, printing the answer, and the prompt. One test
-checks the printed depth and drops for a million packets over more than three days, at rates up to a
-terabit per second, against a separate policer.
+**Reading traces,** against the format that src/trace_format.stet defines.
 
-A trace's order and the ranges of its numbers are checked as it's loaded.
+- A loaded trace has exactly its file's packets, in order, and no line of a valid file is refused.
+  Both assume that nothing changes the file while it's read.
+- Every file that's named has a trace of its own, and no two traces have the same name. How a name
+  is made from a path is only tested.
+
+**Reading rates,** against the numbers and units that src/notation.stet defines.
+
+- An accepted rate is exactly its number times its unit, and nothing on its line is ignored.
+- A line is accepted if its rate is a whole number of bits per second below 2^64, and it has either
+  no name or a loaded one.
+- The command that's answered is the one on the line that was just read. A rate gets one report for
+  the trace with exactly that name, or for each trace if there's no name, and for no other.
+
+**The report,** against the lines that src/report_format.stet defines.
+
+- Its lines give the trace's name, the exact rate, the depth that was found and the number of drops.
+  Then there's a row for each drop, in order, with its packet's number, time and size and its exact
+  shortfall. None is left out unless the report is stopped.
+- The proof ends where a line is handed over to be printed.
+
+## What's only tested
+- Getting a command's line from the terminal or a pipe, and putting a report's lines on the screen.
+- The prompt: history, completion, marking a mistake, refusing Enter, and Ctrl-C.
+- The columns' headings and widths, the choice of unit for a printed rate, the order of the reports,
+  and repeating the depth after a long list.
+- The commands `traces`, `help` and `quit`, and errors' wording, line numbers and exit codes.
+
+Two tests check the program from its files to its output, each against a separate policer. One runs
+generated sessions, and the other a million packets over more than three days, at rates up to a
+terabit per second.
+
+## What's checked at run time
+A trace's order and the ranges of its numbers are checked as it's loaded. Three things that only a
+bug could break are checked on every call, and would stop the program: that a trace which is sized or
+described has a packet, that a line which the prompt accepted is valid, and that the word being
+completed is at the end of its line.
