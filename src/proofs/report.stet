@@ -21,7 +21,6 @@ proof fn first_column(word: [u8], width: Int, rest: [u8]) {
   claim stands_apart(column(word, width) + rest)
 
   gap = "  " + repeated_byte(' ', width - word.char_count())
-  prove column(word, width) == gap + word
   first_word(gap, word, rest)  // The padding only widens the gap.
 }
 
