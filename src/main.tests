@@ -1,7 +1,10 @@
 // These tests run the real main on a simulated machine.
 import decimal
+import sim
 import extra/tui
-import server/scenarios { CommandResult, HostProcess, becomes_true, run_command, start_command }
+import server/scenarios {
+  CommandResult, HostProcess, becomes_true, run_command, start_command, write_file,
+}
 
 fn with_traces(scene: fn()) {
   files = [
@@ -40,6 +43,32 @@ test "a trace that can't be loaded stops the program" with scenarios {
     )
     expect_refused("uplink.csv uplink.csv", "two traces have the same name")
     expect run_command("").exit_code == 2
+  })
+}
+
+// Sizes the trace, and rewrites its file just before the program's file operation of this number.
+fn run_during_change(before: Str, after: Str, operation: Int) -> CommandResult {
+  write_file("live.csv", before)
+  (ran, change) = sim.pause_at_file_operation(
+    operation,
+    1m,
+    () => run_command("live.csv", input: "0 bps"),
+    _ => write_file("live.csv", after),
+  )
+
+  if operation == last_operation { expect change is none }  // So no operation is left out.
+  ran
+}
+
+const last_operation = 10
+
+test "a trace that's overwritten as it's loaded isn't a mix of the old and the new" with scenarios {
+  with_traces(() => {
+    (before, after) = ("0 100\n".repeat(1000), "0 900\n".repeat(1000))
+    ran = run_during_change(before, after, each(1..=last_operation))
+    expect ran.exit_code == 2
+      or depth_lines(ran) == ["live at 0 bit/s needs a burst of 100000 bytes."]
+      or depth_lines(ran) == ["live at 0 bit/s needs a burst of 900000 bytes."]
   })
 }
 
