@@ -72,6 +72,28 @@ test "a trace that's overwritten as it's loaded isn't a mix of the old and the n
   })
 }
 
+// A capture that has written this many bytes of its packets, so it may end inside a number.
+data Capture { packet_size: u16, written: CaptureSize }
+type CaptureSize = Int where 0 <= it <= 20_000
+
+fn Capture.contents(self) -> Text { "0 {Int(@packet_size) + 1}\n".repeat(5000)[..@written] }
+
+test "a trace that changes as it's loaded is refused, or sized as it ends up" (
+  before: Capture,
+  after: Capture,
+  is_appended: Bool,
+) with scenarios {
+  contents = before.contents()
+  changed = if is_appended { "{contents}0\n{after.contents()}" } else { after.contents() }
+  with_traces(() => {
+    for operation in 1..=last_operation {
+      ran = run_during_change(contents, changed, operation)
+      is_refused = ran.exit_code == 2 and ran.stdout.is_empty()
+      expect is_refused or ran == run_command("live.csv", input: "0 bps")
+    }
+  })
+}
+
 const uplink_report = """
   uplink at 10 Mbit/s needs a burst of 4250 bytes.
   A burst of 4249 bytes drops 1 of 4 packets:
