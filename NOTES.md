@@ -17,7 +17,7 @@ SPEC.md is silent on these. Each says what the program does for now.
 7. Each file that I name has a trace of its own, and a rate is answered for just the traces that I ask for.
 
 ## Other rules
-- Traces are named on the command line, and loaded once, at the start. If one can't be read, has a bad line or has no packets, the program says which and exits with 2. A CSV heading is a bad line unless it starts with `#`.
+- Traces are named on the command line, and loaded once, at the start. If one can't be read, changes while it's read, has a bad line or has no packets, the program says which and exits with 2. A CSV heading is a bad line unless it starts with `#`.
 - A trace's lines end with LF or CR LF. A line with a CR in the middle is a bad one, since a comment could otherwise hide the packets after it.
 - A trace's name is its file's name without the folder or extension, or `unnamed` if that's only spaces. If two would be the same, all the traces go by their paths as given. Giving the same path twice is refused.
 - A packet has at least one byte. Packets that share a time arrive in the file's order. In a list, packets are numbered from 1, not counting comments or blank lines.

@@ -12,6 +12,8 @@ pub data BadLine { number: Int, problem: Problem }
 
 const byte_order_mark: [u8] = [0xef, 0xbb, 0xbf]
 
+// Fails with `changed` if another program writes to the file meanwhile.
+//
 // This finds the lines itself, because a proof can't follow `each_line`.
 pub fn read(path: Path) -> Trace {
   claim never uses files except [files.read]
@@ -28,7 +30,9 @@ pub fn read(path: Path) -> Trace {
     if fails BadLine(_) and io.holds(path.display(), contents) { not is_valid_file(contents) }
   }
 
-  var input = io.reader(path), loaded = Trace.new(), number = 1
+  file = io.open(path)
+  at_start = file.stat()
+  var input = file.reader(), loaded = Trace.new(), number = 1
   _ = input.fill(byte_order_mark.size)
   if input.buffered().starts_with(byte_order_mark) { input.skip(byte_order_mark.size) }
 
@@ -63,7 +67,12 @@ pub fn read(path: Path) -> Trace {
     }
 
     loaded.add_line(line) catch problem { fail BadLine { number, problem } }
-    if is_last { return loaded }
+    if is_last {
+      // A pipe is written to as it's read, but that can't change what has been read.
+      if at_start.kind is :file and file.stat() != at_start { fail file.error(:changed) }
+      return loaded
+    }
+
     input.skip(searched + 1)
     searched = 0
     number += 1

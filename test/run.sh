@@ -12,6 +12,12 @@ A burst of 2987 bytes drops 1 of 2 packets:
        2        100          1500  0.5
 END
 
+# A named pipe isn't taken for a file that has changed, even if it pauses inside a number.
+mkfifo piped.txt
+{ printf '0 15'; sleep 0.2; printf '00\n100 1500\n'; } > piped.txt &
+echo traces | "$PROGRAM" piped.txt > out
+echo 'piped: 2 packets, 3,000 bytes over 100 us' | diff - out
+
 # Input that can't be read isn't taken for its end.
 code=0
 "$PROGRAM" link.txt < . 2> err || code=$?
