@@ -4,6 +4,7 @@
 import os
 import pty
 import signal
+import time
 
 PACKETS = 500_000
 
@@ -34,8 +35,17 @@ press(b"1 Gbi\t st\t\r", b"drops 500000 of 500000 packets")
 rows = press(b"\x03", b"Interrupted, so this answer is incomplete.")
 assert rows.count(b"\n") < PACKETS
 
+# A second Ctrl-C, before the first has taken effect, doesn't end the session. Nothing reads the
+# terminal here, so the program is stuck in a print.
 press(b"", b"rate>")
 up, home, delete = b"\x1b[A", b"\x01", b"\x04"
+press(up + b"\r", b"shortfall (bytes)")
+for _ in range(2):
+    time.sleep(0.5)
+    os.kill(pid, signal.SIGINT)
+press(b"", b"Interrupted, so this answer is incomplete.")
+
+press(b"", b"rate>")
 press(up + home + delete + b"0\r", b"steady at 0 bit/s needs a burst of 750000000 bytes.")
 
 press(b"", b"rate>")

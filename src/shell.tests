@@ -1,0 +1,37 @@
+import ./trace { Packet }
+
+// A terminal whose user presses Ctrl-C while the line with this number is being printed.
+type Screen { ctrl_c_at: Int = 0, lines: List<Text> = [] }
+
+Screen is Console {
+  fn print(edit self, line: Str) {
+    @lines.push(line)
+    if @lines.size == @ctrl_c_at { Signals.after(0s, :int) }
+  }
+
+  fn line(edit self, _line: LogLine) { panic("the shell only calls print") }
+}
+
+with Signals = sockets.FakeSignals.new(), Console = Screen {}
+
+// Each trace has this many packets, and drops them all at 1 Gbit/s.
+fn shell_with(counts: [Int]) -> Shell {
+  var traces = Map<Text, Trace>()
+  for index, count in counts {
+    var steady = Trace.new()
+    for i in 0..count { steady.add(Packet { time: u64(i * 1000), size: 1500 }) }
+    traces["link{index}"] = steady
+  }
+
+  Shell { traces }
+}
+
+const every_drop: Command = :size(1_000_000_000, none)
+const incomplete = "\nInterrupted, so this answer is incomplete."
+
+// At Ctrl-C a terminal throws away what it hasn't shown yet, which can be hundreds of rows.
+test "Ctrl-C during an answer's last line says that it's incomplete" {
+  Console.ctrl_c_at = 5
+  expect shell_with([2]).answer_until_ctrl_c(every_drop) == :carry_on
+  expect Console.lines[5..] == [incomplete]
+}
