@@ -35,3 +35,25 @@ test "Ctrl-C during an answer's last line says that it's incomplete" {
   expect shell_with([2]).answer_until_ctrl_c(every_drop) == :carry_on
   expect Console.lines[5..] == [incomplete]
 }
+
+type Count = Int where 1 <= it <= 30
+type Counts = List<Count> where 1 <= it.size <= 3
+
+test "Ctrl-C at any line stops the answer there, and says so" (counts: Counts, typed: Command) {
+  shell = shell_with(counts.map(count => count))
+  var whole = List<Text>()
+  _ = shell.answer(typed, line => whole.push(line))
+
+  for shown in 1..=whole.size {
+    Console.lines = []
+    Console.ctrl_c_at = shown
+    expect shell.answer_until_ctrl_c(typed) == :carry_on
+    expect Console.lines == whole[..shown] + [incomplete]
+  }
+
+  // It doesn't affect the next answer.
+  Console.lines = []
+  Console.ctrl_c_at = 0
+  _ = shell.answer_until_ctrl_c(typed)
+  expect Console.lines == whole
+}
