@@ -3,7 +3,6 @@ import io
 import screen_io
 import sockets
 import system
-import tasks
 import terminal
 import extra/prompt
 import extra/term_ui as ui
@@ -105,22 +104,20 @@ type Next = carry_on | stop
 
 type Canceled {}
 
-// How long an answer has to stop after Ctrl-C, before the signal ends the whole program.
-const grace = 1m
-
 // A list can have millions of lines, so Ctrl-C returns to the prompt and keeps the session.
 fn Shell.answer_until_ctrl_c(self, typed: Command) -> Next {
-  sockets.until_signal([:int], grace, () => {
-    @answer(typed, line => print_unless_canceled(line)) catch Canceled(_) {
+  sockets.receive_signals([:int], ctrl_c => {
+    @answer(typed, line => print_and_check(line, ctrl_c)) catch Canceled(_) {
       Console.print("\nInterrupted, so this answer is incomplete.")
       Next.carry_on
     }
-  }).0
+  })
 }
 
-fn print_unless_canceled(line: Str) {
-  if not tasks.yield_now() { fail Canceled {} }
+// Even the last line is checked, since at Ctrl-C a terminal throws away what it hasn't shown yet.
+fn print_and_check(line: Str, ctrl_c: sockets.SignalQueue) {
   Console.print(line)
+  if ctrl_c.next(wait: 0s) is not none { fail Canceled {} }
 }
 
 fn Shell.answer<E>(self, typed: Command, print: fn(Str) fails E) -> Next {
