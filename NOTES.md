@@ -23,6 +23,6 @@ SPEC.md is silent on these. Each says what the program does for now.
 - A packet has at least one byte. Packets that share a time arrive in the file's order. In a list, packets are numbered from 1, not counting comments or blank lines.
 - Times, rates in bits per second, and a trace's total bytes must each be below 2^64.
 - A rate needs a unit, and its case matters, since `Mbps` and `MB/s` differ eightfold. It must come to a whole number of bits per second. Zero is allowed, and needs a burst of the whole trace.
-- Every drop is listed, however many there are. After more than 20, the depth is repeated. If Ctrl-C stops an answer, a line says that it's incomplete.
+- Every drop is listed, however many there are. After more than 20, the depth is repeated. If the commands are typed, Ctrl-C stops an answer, and a line says that it's incomplete. If they come from a pipe or a file, it ends the program.
 - History lasts for one session. Nothing is written to disk.
 - From a pipe or a dumb terminal, a malformed line is reported with its number, the later lines are still answered, and the exit code is 1.

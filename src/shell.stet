@@ -26,7 +26,7 @@ pub fn Shell.run(self) -> u8 {
 
 fn Shell.run_prompt(self) {
   // What's answered is the line that was just entered.
-  claim before Shell.answer_until_ctrl_c(_, typed) {
+  claim before Shell.print_answer(_, typed) {
     last read_line returned entered
       and entered is :text(line)
       and command.parse(line, @traces.keys()) returns parsed
@@ -41,7 +41,7 @@ fn Shell.run_prompt(self) {
     match entered {
       :text(line) => {
         typed = command.parse(line, names) catch _ { panic("the prompt only accepts a valid line") }
-        if @answer_until_ctrl_c(typed) is :stop { return }
+        if @print_answer(typed) is :stop { return }
       }
       :interrupted => {}
       :eof => return
@@ -94,7 +94,7 @@ fn Shell.run_lines(self) -> u8 {
       continue
     }
 
-    if @answer(typed, text => Console.print(text)) is :stop { break }
+    if @print_answer(typed) is :stop { break }
   }
 
   exit_code
@@ -104,8 +104,11 @@ type Next = carry_on | stop
 
 type Canceled {}
 
-// A list can have millions of lines, so Ctrl-C returns to the prompt and keeps the session.
-fn Shell.answer_until_ctrl_c(self, typed: Command) -> Next {
+// A list can have millions of lines, so Ctrl-C stops it and keeps the session. But if nobody is
+// typing the commands, Ctrl-C ends the program, as it does any other in a pipeline.
+fn Shell.print_answer(self, typed: Command) -> Next {
+  if not Terminal.is_terminal(:input) { return @answer(typed, line => Console.print(line)) }
+
   sockets.receive_signals([:int], ctrl_c => {
     @answer(typed, line => print_and_check(line, ctrl_c)) catch Canceled(_) {
       Console.print("\nInterrupted, so this answer is incomplete.")

@@ -1,3 +1,4 @@
+import unix { FakeTerminal }
 import ./trace { Packet }
 
 // A terminal whose user presses Ctrl-C while the line with this number is being printed.
@@ -12,7 +13,7 @@ Screen is Console {
   fn line(edit self, _line: LogLine) { panic("the shell only calls print") }
 }
 
-with Signals = sockets.FakeSignals.new(), Console = Screen {}
+with Signals = sockets.FakeSignals.new(), Terminal = FakeTerminal.new(), Console = Screen {}
 
 // Each trace has this many packets, and drops them all at 1 Gbit/s.
 fn shell_with(counts: [Int]) -> Shell {
@@ -32,7 +33,7 @@ const incomplete = "\nInterrupted, so this answer is incomplete."
 // At Ctrl-C a terminal throws away what it hasn't shown yet, which can be hundreds of rows.
 test "Ctrl-C during an answer's last line says that it's incomplete" {
   Console.ctrl_c_at = 5
-  expect shell_with([2]).answer_until_ctrl_c(every_drop) == :carry_on
+  expect shell_with([2]).print_answer(every_drop) == :carry_on
   expect Console.lines[5..] == [incomplete]
 }
 
@@ -47,13 +48,13 @@ test "Ctrl-C at any line stops the answer there, and says so" (counts: Counts, t
   for shown in 1..=whole.size {
     Console.lines = []
     Console.ctrl_c_at = shown
-    expect shell.answer_until_ctrl_c(typed) == :carry_on
+    expect shell.print_answer(typed) == :carry_on
     expect Console.lines == whole[..shown] + [incomplete]
   }
 
   // It doesn't affect the next answer.
   Console.lines = []
   Console.ctrl_c_at = 0
-  _ = shell.answer_until_ctrl_c(typed)
+  _ = shell.print_answer(typed)
   expect Console.lines == whole
 }
