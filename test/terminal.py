@@ -63,9 +63,33 @@ def ctrl_c_stops_a_list_on_a_dumb_terminal():
     shell.quit()
 
 
+REPORT = (
+    b"link at 1 Mbit/s needs a burst of 2988 bytes.\r\n"
+    b"A burst of 2987 bytes drops 1 of 2 packets:\r\n"
+    b"  packet  time (us)  size (bytes)  shortfall (bytes)\r\n"
+    b"       2        100          1500  0.5\r\n"
+)
+
+# Passes on each line a little late, as tee does.
+RELAY = 'while IFS= read -r line; do sleep 0.05; printf "%s\\n" "$line"; done'
+
+
+def each_line_starts_at_the_margin():
+    """A terminal adds no CR to what another program prints while the prompt is open."""
+    shell = Session(f'"$PROGRAM" link.txt | {RELAY}')
+    shell.press(b"", b"type help.")
+    shown = shell.press(b"1 Mbit/s\r", b"0.5") + b"0.5" + shell.press(b"", b"\n") + b"\n"
+    assert shown.endswith(REPORT), shown
+    shell.quit()
+
+
+with open("link.txt", "w") as trace:
+    trace.write("0 1500\n100 1500\n")
+
 with open("steady.txt", "w") as trace:
     trace.writelines(f"{i * 1000} 1500\n" for i in range(PACKETS))
 
 signal.alarm(60)
 ctrl_c_stops_a_list_and_keeps_the_history()
 ctrl_c_stops_a_list_on_a_dumb_terminal()
+each_line_starts_at_the_margin()
