@@ -74,13 +74,22 @@ REPORT = (
 RELAY = 'while IFS= read -r line; do sleep 0.05; printf "%s\\n" "$line"; done'
 
 
-def each_line_starts_at_the_margin():
+def each_line_starts_at_the_margin(redirections, term):
     """A terminal adds no CR to what another program prints while the prompt is open."""
-    shell = Session(f'"$PROGRAM" link.txt | {RELAY}')
+    shell = Session(f'"$PROGRAM" link.txt {redirections}', term)
     shell.press(b"", b"type help.")
     shown = shell.press(b"1 Mbit/s\r", b"0.5") + b"0.5" + shell.press(b"", b"\n") + b"\n"
-    assert shown.endswith(REPORT), shown
+    assert shown.endswith(REPORT), (redirections, term, shown)
     shell.quit()
+
+
+def the_prompt_stays_when_answers_go_to_a_file():
+    shell = Session('exec "$PROGRAM" link.txt > answers')
+    shell.press(b"", b"rate>")
+    shell.press(b"1 Mbi\t\r", b"1 Mbit/s")
+    shell.quit()
+    with open("answers", "rb") as answers:
+        assert answers.read().endswith(REPORT.replace(b"\r", b""))
 
 
 with open("link.txt", "w") as trace:
@@ -92,4 +101,8 @@ with open("steady.txt", "w") as trace:
 signal.alarm(60)
 ctrl_c_stops_a_list_and_keeps_the_history()
 ctrl_c_stops_a_list_on_a_dumb_terminal()
-each_line_starts_at_the_margin()
+the_prompt_stays_when_answers_go_to_a_file()
+for term in ["xterm", "dumb"]:
+    for errors in ["", "2>&1", "2> errors"]:
+        for output in ["", f"| {RELAY}"]:
+            each_line_starts_at_the_margin(f"{errors} {output}", term)
