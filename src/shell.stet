@@ -20,8 +20,20 @@ pub fn Shell.run(self) -> u8 {
 
   @list_traces(line => Console.print(line))
   Console.print("Type a rate such as 10 Mbit/s, then a name for just one trace. Or type help.")
+  if is_output_relayed() { return @run_lines() }
+
   @run_prompt() catch terminal.NoTerminal(_) { return @run_lines() }
   0
+}
+
+// Whether another program, such as tee, may be putting the answers on the screen. It would print
+// them while the prompt has the terminal in raw mode, where a new line doesn't start at the margin.
+fn is_output_relayed() -> Bool {
+  if Terminal.is_terminal(:output) { return false }
+
+  // Plain lines work anywhere, so they're also used if this can't be told.
+  output = io.stat("/dev/stdout") catch _ { return true }
+  output?.kind is not some(:file)
 }
 
 fn Shell.run_prompt(self) {
@@ -74,8 +86,8 @@ fn validate(line: Str, names: [Text]) -> ui.Validation {
   :valid
 }
 
-// Reads plain lines, for a pipe or a terminal that can't be drawn on. A malformed line is reported,
-// and the lines after it are still answered.
+// Reads plain lines, wherever the prompt can't be used. A malformed line is reported, and the lines
+// after it are still answered.
 fn Shell.run_lines(self) -> u8 {
   // What's answered is the line that was just read.
   claim before Shell.answer(_, typed, _) {
