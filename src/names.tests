@@ -1,3 +1,4 @@
+import system
 import ./command
 
 fn expect_each_can_be_picked(paths: [Text]) {
@@ -18,3 +19,10 @@ test "so can one whose file has an odd name" {
 }
 
 expect for_files(["captures/ ", "core.csv"]) == ["unnamed", "core"]
+
+test "files whose names only differ in what can't be shown each get a name" {
+  latin_1 = [0xe8, 0xe9].map(byte => system.decode_file_name(concat(["caf", [u8(byte)], ".csv"])))
+  paths: List<Text> = each(latin_1, ["a\tb", "a\nb"], ["link", "link "])
+  expect for_files(paths) is not none
+  expect_each_can_be_picked(paths)
+}
