@@ -14,8 +14,8 @@ pub fn for_files(paths: [Text]) -> List<Text>? {
     every i, path in paths { names[i] == typable(stem(path)) or names[i] == typable(path) }
   }
 
-  // Paths that can be told apart are never refused.
-  claim if result is none { not paths.all_distinct(path => typable(path)) }
+  // Different paths are never refused.
+  claim if result is none { not paths.all_distinct(path => path) }
 
   if_distinct(paths.map(path => typable(stem(path))))
     else if_distinct(paths.map(path => typable(path)))
