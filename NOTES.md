@@ -19,7 +19,7 @@ SPEC.md is silent on these. Each says what the program does for now.
 ## Other rules
 - Traces are named on the command line, and loaded once, at the start. If one can't be read, changes while it's read, has a bad line or has no packets, the program says which and exits with 2. A CSV heading is a bad line unless it starts with `#`.
 - A trace's lines end with LF or CR LF. A line with a CR in the middle is a bad one, since a comment could otherwise hide the packets after it.
-- A trace's name is its file's name without the folder or extension, or `unnamed` if that's only spaces. If two would be the same, all the traces go by their paths as given. Giving the same path twice is refused.
+- A trace's name is its file's name without the folder or extension, or `unnamed` if that's only spaces. If two would be the same, all the traces go by their paths as given, and if two of those would look the same, each gets its number too, as in `2:link.csv`. Giving the same path twice is refused.
 - A packet has at least one byte. Packets that share a time arrive in the file's order. In a list, packets are numbered from 1, not counting comments or blank lines.
 - Times, rates in bits per second, and a trace's total bytes must each be below 2^64.
 - A rate needs a unit, and its case matters, since `Mbps` and `MB/s` differ eightfold. It must come to a whole number of bits per second. Zero is allowed, and needs a burst of the whole trace.

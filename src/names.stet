@@ -2,7 +2,8 @@
 import printf
 
 // Names each file by its stem, as "uplink" for captures/uplink.csv. If two stems are the same, it
-// uses the whole paths instead, and returns none if two of those are the same too.
+// uses the whole paths instead, and numbers them if two would look the same. Returns none if a
+// path is there twice.
 pub fn for_files(paths: [Text]) -> List<Text>? {
   // Each file gets a name, and no two get the same one.
   claim if result is some(names) {
@@ -11,14 +12,26 @@ pub fn for_files(paths: [Text]) -> List<Text>? {
 
   // A name comes from its own file's path.
   claim if result is some(names) {
-    every i, path in paths { names[i] == typable(stem(path)) or names[i] == typable(path) }
+    every i, path in paths {
+      names[i] == typable(stem(path)) or names[i] == typable(path) or names[i] == numbered(i, path)
+    }
   }
 
   // Different paths are never refused.
   claim if result is none { not paths.all_distinct(path => path) }
 
+  if Set.of(paths).size < paths.size { return none }
+
   if_distinct(paths.map(path => typable(stem(path))))
     else if_distinct(paths.map(path => typable(path)))
+    else List.filled_by(paths.size, i => numbered(i, paths[i]))
+}
+
+fn numbered(index: Size, path: Str) -> Text {
+  // So no two of these are the same.
+  claim value_of_digits(result.bytes.cut(':').0, 10) == index + 1
+
+  "{index + 1}:{typable(path)}"
 }
 
 fn stem(path: Str) -> Str {
@@ -49,3 +62,4 @@ expect for_files(["mon/link.csv", "tue/link.csv", "core.csv"])
 expect for_files(["link.csv", "link.csv"]) is none
 expect for_files(["link.csv", "core.csv", "link.csv"]) is none
 expect for_files(["a\nb .csv"]) == ["a\u{fffd}b"]
+expect for_files(["a\tb", "a\nb"]) == ["1:a\u{fffd}b", "2:a\u{fffd}b"]
