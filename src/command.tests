@@ -58,7 +58,7 @@ test "a malformed rate has no completions" {
 }
 
 test "no start of a valid line is flagged" {
-  line = each("2.5 Gbit/s 10G core", " 0.125B/s  uplink ", "traces")
+  line = each("2.5 Gbit/s 10G core", " 0.125B/s  uplink ", "traces", "1.000000000000125 TB/s")
   for end in 0..=line.size { expect not has_mistake(line[..end], loaded) }
 }
 
