@@ -1,3 +1,5 @@
+import ./fixed_point
+
 const loaded: List<Text> = ["uplink", "upstairs", "10G core", "help"]
 
 test "spaces around a rate don't matter" {
@@ -60,6 +62,19 @@ test "a malformed rate has no completions" {
 test "no start of a valid line is flagged" {
   line = each("2.5 Gbit/s 10G core", " 0.125B/s  uplink ", "traces", "1.000000000000125 TB/s")
   for end in 0..=line.size { expect not has_mistake(line[..end], loaded) }
+}
+
+test "no start of any rate is flagged, in any unit" (rate: u64, bits: u32) {
+  (prefix, power) = each(("", 0), ("k", 3), ("M", 6), ("G", 9), ("T", 12))
+  lines = [
+    "{fixed_point.text(rate, u8(power))} {prefix}bit/s",
+    "{fixed_point.text(u64(bits) * 125, u8(power + 3))} {prefix}B/s",
+  ]
+
+  for line in lines {
+    expect complaint(line) == "none"
+    for end in 0..=line.size { expect not has_mistake(line[..end], loaded) }
+  }
 }
 
 test "a mistake is flagged as soon as it's typed" {
