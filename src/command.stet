@@ -93,8 +93,10 @@ fn is_rate(number: Str, unit: Str) -> Bool {
 // Whether the line has a mistake in it, as opposed to being valid or just unfinished.
 pub fn has_mistake(line: Str, names: [Text]) -> Bool {
   _ = parse(line, names) catch _ {
-    // A number such as "2." needs another digit before any unit fits it.
-    return [copy line, "{line}0"].all(longer => complete(longer, names).candidates.is_empty())
+    // A number may need more digits before any unit fits it: a 0 after "2.", or the rest of an
+    // eighth such as 0.125 or 0.375, to make a whole number of bits out of bytes.
+    endings = ["", "0", "5", "25", "75"]
+    return endings.all(ending => complete("{line}{ending}", names).candidates.is_empty())
   }
 
   false
