@@ -28,6 +28,10 @@ pub fn parse(line: Str, names: [Text]) -> Command {
   // The rate and the name are those on the line, and no part of it is ignored.
   claim if succeeds and result is :size(rate, name) { asks_for(line, rate, name else "") }
 
+  // A malformed line is never passed over, or taken for a keyword.
+  claim if succeeds and result is :blank { line.is_blank() }
+  claim if succeeds and result is :keyword(keyword) { line.trim() == keyword.name }
+
   // A line that has a rate, and no name or one that's loaded, is taken as that.
   claim every rate: u64 {
     every name: Text {

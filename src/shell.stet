@@ -38,11 +38,16 @@ fn is_output_relayed() -> Bool {
 
 fn Shell.run_prompt(self) {
   // What's answered is the line that was just entered.
-  claim before Shell.print_answer(_, typed) {
+  claim before Shell.answer(_, typed, _) {
     last read_line returned entered
       and entered is :text(line)
       and command.parse(line, @traces.keys()) returns parsed
       and parsed == typed
+  }
+
+  // No line is passed over: it's answered before the next is read.
+  claim before read_line(_, _) {
+    after read_line returned :text(_) { Shell.answer called }
   }
 
   names = @traces.keys()
@@ -95,6 +100,11 @@ fn Shell.run_lines(self) -> u8 {
       and found is some(line)
       and command.parse(line.utf8_lossy(), @traces.keys()) returns parsed
       and parsed == typed
+  }
+
+  // No line is passed over: it's answered or found to be malformed before the next is read.
+  claim before io.Reader.read_line(_, _) {
+    after io.Reader.read_line returned some(_) { Shell.answer called or command.parse failed _ }
   }
 
   names = @traces.keys()
