@@ -6,6 +6,7 @@ SPEC.md is silent on these. Each says what the program does for now.
 - **Is the bucket full when the trace starts?** Yes. If it began empty, no depth could pass the first packet.
 - **Does a dropped packet use up tokens?** No, as in a real policer. So one drop can let the packets after it through, and those aren't listed.
 - **What if a timestamp is earlier than the one before it?** The trace is refused, with the line's number. Sorting it could hide a clock that wrapped, or two captures that were joined.
+- **Should a last line with no line ending be accepted?** It is, since files written by hand often end so. But a capture that was cut off, or is paused partway through a line, looks the same: `100 1500` cut to `100 15` is a 15-byte packet, and the burst can come out too small with no warning. The alternative is to refuse such a file, or warn of it.
 
 ## Rules that must always hold
 1. A bucket of the reported depth passes every packet of my trace.

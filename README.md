@@ -27,6 +27,8 @@ Build it with `stet build`, and name one or more traces:
 
       echo '80 kbit/s' | tmp/main traces/voice.txt
 
+- **To a pipe,** as with `| tee log`, it reads plain lines, with no prompt, history or completion.
+
 ## What's proved
 **The calculation.** These hold for every loaded trace and every rate, against the policer that
 src/policer.stet defines. Its bucket starts full, and a dropped packet takes no tokens.
@@ -41,17 +43,19 @@ src/policer.stet defines. Its bucket starts full, and a dropped packet takes no 
 **Reading traces,** against the format that src/trace_format.stet defines.
 
 - A loaded trace has exactly its file's packets, in order, and no line of a valid file is refused.
-  Both assume that nothing changes the file while it's read.
-- Every file that's named has a trace of its own, and no two traces have the same name. How a name
-  is made from a path is only tested.
+  Both assume that nothing changes the file while it's read. Refusing a file that does change is
+  only tested, and goes by its size and modification time.
+- Every file that's named has a trace of its own, and no two traces have the same name. Files with
+  different paths are never refused for their names. How a name is made from a path is only tested.
 
 **Reading rates,** against the numbers and units that src/notation.stet defines.
 
 - An accepted rate is exactly its number times its unit, and nothing on its line is ignored.
 - A line is accepted if its rate is a whole number of bits per second below 2^64, and it has either
-  no name or a loaded one.
-- The command that's answered is the one on the line that was just read. A rate gets one report for
-  the trace with exactly that name, or for each trace if there's no name, and for no other.
+  no name or a loaded one. Any other line is refused, unless it's blank, `traces`, `help` or `quit`.
+- The command that's answered is the one on the line that was just read, and no valid line is passed
+  over for the next. A rate gets one report for the trace with exactly that name, or for each trace
+  if there's no name, and for no other.
 
 **The report,** against the lines that src/report_format.stet defines.
 
@@ -62,6 +66,7 @@ src/policer.stet defines. Its bucket starts full, and a dropped packet takes no 
 
 ## What's only tested
 - Getting a command's line from the terminal or a pipe, and putting a report's lines on the screen.
+- That a session goes on until `quit` or the end of its input.
 - The prompt: history, completion, marking a mistake, refusing Enter, and Ctrl-C.
 - The columns' headings and widths, the choice of unit for a printed rate, the order of the reports,
   and repeating the depth after a long list.
