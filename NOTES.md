@@ -26,4 +26,4 @@ SPEC.md is silent on these. Each says what the program does for now.
 - A rate needs a unit, and its case matters, since `Mbps` and `MB/s` differ eightfold. It must come to a whole number of bits per second. Zero is allowed, and needs a burst of the whole trace.
 - Every drop is listed, however many there are. After more than 20, the depth is repeated. If the commands are typed, Ctrl-C stops an answer, and a line says that it's incomplete. If they come from a pipe or a file, it ends the program.
 - History lasts for one session. Nothing is written to disk.
-- There's no prompt if the commands come from a pipe, the terminal is dumb, or the answers go to a pipe, as with `| tee log`. Then a malformed line is reported with its number, the later lines are still answered, and the exit code is 1.
+- There's no prompt if the commands come from a pipe, the terminal is dumb, or the answers go to neither a terminal nor a file, as with `| tee log`. Then a malformed line is reported with its number, the later lines are still answered, and the exit code is 1.
