@@ -16,7 +16,9 @@ Build it with `stet build`, and name one or more traces:
            3        205          1500  0.75
 
 - **A trace** has a line for each packet, in time order: its time in whole microseconds and its size
-  in bytes, with spaces or a comma between them. `#` starts a comment.
+  in bytes, with spaces or a comma between them. `#` starts a comment. The last line needs no line
+  ending, so **a capture that was cut off inside its last number is read as it stands:** `100 1500`
+  cut to `100 15` is a 15-byte packet, and the burst can come out too small with no warning.
 - **A rate** is a number and a unit, such as `2.5 Gbit/s`, `100Mbps` or `1.25 MB/s`. The units are
   `bit/s`, `bps` and `B/s` (bytes), each with an optional `k`, `M`, `G` or `T` (powers of 1000).
   With no name after it, it's answered for every trace.
