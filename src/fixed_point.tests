@@ -12,3 +12,20 @@ test "it's written as the library writes it" (count: u64) {
   places = each(0, 1, 3, 9, 12)
   expect text(count, u8(places)) == decimal.text(count, places).without_trailing_zeros()
 }
+
+test "a number is multiplied exactly, however many places it has" {
+  expect times("0.000000000931322574615478515625", 1 << 30) == 1
+  expect times("17179869183.999999999068677425384521484375", 1 << 30) == u64.max_value()
+  expect times("0.000000000931322574615478515626", 1 << 30) fails :not_whole
+  expect times("17179869184", 1 << 30) fails :too_large
+}
+
+test "a product is whole just when plain arithmetic says so" (count: u32, scale: u16) {
+  places = each(0, 1, 2, 5)
+  (number, factor) = (decimal.text(count, places), u64(scale) + 1)
+  if count * factor % u64(10.pow(places)) == 0 {
+    expect times(number, factor) == count * factor / u64(10.pow(places))
+  } else {
+    expect times(number, factor) fails :not_whole
+  }
+}

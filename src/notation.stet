@@ -5,12 +5,17 @@ pub spec fn are_digits(text: [u8]) -> Bool {
   text.size > 0 and every byte in text { '0' <= byte <= '9' }
 }
 
-// Whether the text is a number such as 12 or 12.5 that's exactly `numerator / denominator`.
+// Whether the text is a number such as 12 or 12.5.
+pub spec fn is_number(text: [u8]) -> Bool {
+  (whole, after_point) = text.cut('.')
+  are_digits(whole) and (after_point is none or are_digits(after_point else []))
+}
+
+// Whether the text is a number that's exactly `numerator / denominator`.
 pub spec fn spells(text: [u8], numerator: Int, denominator: Int) -> Bool {
   (whole, after_point) = text.cut('.')
   fraction = after_point else []
-  are_digits(whole)
-    and (after_point is none or are_digits(fraction))
+  is_number(text)
     and value_of_digits(whole + fraction, 10) * denominator == numerator * pow10(fraction.size)
 }
 

@@ -1,10 +1,8 @@
 // Rates as people type them, such as "2.5 Gbit/s". They're held in whole bits per second.
 must not panic
 
-part proofs/rate
-
-import ./fixed_point
-import ./notation { are_digits, bits_per_second, spells_rate }
+import ./fixed_point { Scale }
+import ./notation { bits_per_second, spells_rate }
 
 // One of these is `bits` times ten to the `power`, in bits per second.
 table Unit | symbol: Str | bits: u8 | power: u8 {
@@ -25,6 +23,8 @@ table Unit | symbol: Str | bits: u8 | power: u8 {
   terabyte | "TB/s"      | 8        | 12
 }
 
+fn Unit.scale(self) -> Scale { u64(10.pow(@power)) * @bits }
+
 pub table Problem | message: Str {
   bad_number      | "a rate starts with a number, such as 10 or 2.5"
   no_unit         | "the rate needs a unit, such as Mbit/s"
@@ -43,79 +43,22 @@ pub fn parse(number: Str, symbol: Str) -> u64 {
     every rate: u64 { not spells_rate(number, symbol, rate) }
   }
 
-  (whole, after_point) = number.cut('.')
-  if not is_digits(whole) or not is_digits(after_point else "0") { fail Problem.bad_number }
+  if not fixed_point.is_valid(number) { fail Problem.bad_number }
   if symbol.is_empty() { fail Problem.no_unit }
   unit = find_unit(symbol) else fail Problem.unknown_unit
-
-  // Move the point by the unit's power, and three places more. That's enough for any whole number
-  // of bits, since a bit is 0.125 bytes.
-  proof unit_moves_point(number, symbol, unit)
-  millibits = move_point(whole, after_point else "", unit.power + 3) * unit.bits
-  if millibits % 1000 != 0 { fail Problem.not_whole }
-  u64.of(millibits / 1000) else fail Problem.too_large
-}
-
-// No rate has more thousandths of its unit than this.
-const max_count: i128 = 1000 << 64
-
-type Count = i128 where 0 <= it <= max_count
-
-// Returns the number times ten to the `places`.
-fn move_point(whole: Str, fraction: Str, places: u8) -> Count {
-  proved require are_digits(whole) and every digit in fraction.bytes { digit.is_digit() }
-  claim if succeeds { is_moved(whole, fraction, places, result) }
-  claim if fails {
-    every count in 0..=max_count { not is_moved(whole, fraction, places, count) }
+  fixed_point.times(number, unit.scale()) catch misfit {
+    fail if misfit is :not_whole { Problem.not_whole } else { Problem.too_large }
   }
-
-  padded = fraction.pad_end(places, '0')
-  proof one_char_each(fraction)
-  prove padded == fraction.bytes + repeated_byte('0', places - fraction.size)
-  prove every count in 0..=max_count {
-    is_moved(whole, fraction, places, count)
-      == (are_zeros(padded.bytes[places..])
-        and value_of_digits(whole.bytes + padded.bytes[..places], 10) == count)
-  } by {
-    moved_point(whole, fraction, padded, places, count)
-  }
-
-  if not padded[places..].bytes.all(digit => digit == '0') { fail Problem.not_whole }
-  count_in("{whole}{padded[..places]}") else fail Problem.too_large
-}
-
-// A proof isn't told what `i128.parse` does with a number that's too large, so this doesn't use it.
-fn count_in(digits: [u8]) -> Count? {
-  require digits.all(digit => digit.is_digit())
-  claim if result is some(count) {
-    count == value_of_digits(digits, 10)
-  } else {
-    value_of_digits(digits, 10) > max_count
-  }
-
-  var count: Count = 0
-  for at, digit in digits {
-    proof valued_on(digits, 10, at + 1)
-    count = try Count.of(count * 10 + (digit - '0'))
-  }
-
-  count
 }
 
 fn find_unit(symbol: Str) -> Unit? {
   claim if result is some(unit) {
-    bits_per_second(symbol) == unit.bits * pow10(unit.power)
+    bits_per_second(symbol) == unit.scale()
   } else {
     bits_per_second(symbol) is none
   }
 
   Unit.all.first_where(unit => unit.symbol == symbol)
-}
-
-fn is_digits(text: Str) -> Bool {
-  claim result == are_digits(text)
-
-  not text.is_empty() and text.bytes.all(byte => byte.is_digit())
 }
 
 // Writes the rate exactly, in the largest unit of bits that it has at least one of.
