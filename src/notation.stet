@@ -1,5 +1,5 @@
-// What numbers and rates mean as people write them, for the claims about reading and printing them.
-// None of this is built, and its arithmetic is exact.
+// What numbers, rates and sizes mean as people write them, for the claims about reading and
+// printing them. None of this is built, and its arithmetic is exact.
 
 pub spec fn are_digits(text: [u8]) -> Bool {
   text.size > 0 and every byte in text { '0' <= byte <= '9' }
@@ -36,6 +36,23 @@ pub spec fn bits_per_second(symbol: [u8]) -> Int? {
 // Whether the number times its unit is exactly `rate` bits per second.
 pub spec fn spells_rate(number: [u8], symbol: [u8], rate: Int) -> Bool {
   bits_per_second(symbol) is some(bits) and spells(number, rate, bits)
+}
+
+// The bytes in one of this unit, if it is one.
+pub spec fn bytes_per_unit(symbol: [u8]) -> Int? {
+  if symbol == "B" or symbol == "bytes" { return 1 }
+  if symbol == "kB" { return 1000 }
+  if symbol == "MB" { return 1000 * 1000 }
+  if symbol == "GB" { return 1000 * 1000 * 1000 }
+  if symbol == "KiB" { return 1024 }
+  if symbol == "MiB" { return 1024 * 1024 }
+  if symbol == "GiB" { return 1024 * 1024 * 1024 }
+  none
+}
+
+// Whether the number times its unit is exactly `size` bytes.
+pub spec fn spells_size(number: [u8], symbol: [u8], size: Int) -> Bool {
+  bytes_per_unit(symbol) is some(bytes) and spells(number, size, bytes)
 }
 
 const number_bytes = ascii_set("0123456789.")
