@@ -1,4 +1,4 @@
-// The token bucket: which packets it drops, and how deep it has to be to drop none.
+// The token bucket: which packets it drops, and how deep or how fast it has to be to drop none.
 //
 // Tokens are counted in microbits, because a rate in bits per second earns that many microbits in
 // each microsecond. So no count is ever a fraction.
@@ -41,6 +41,63 @@ pub fn size_for(trace: Trace, rate: u64) -> Sizing {
   depth = smallest_depth(trace, rate)
   proof peak_decides_every_depth(trace.packets, rate, depth)
   Sizing { depth, drops: dropped_packets(trace, rate, depth - 1) }
+}
+
+pub type RateNeeded =
+  // `drops` are the packets that one bit per second less drops. A rate of 0 has none.
+  | at_least(rate: u64, drops: List<Drop>)
+  // `least_depth` is the smallest depth that passes at some rate.
+  | no_rate(least_depth: u64)
+
+// Finds the smallest rate, in bits per second, at which a bucket of `depth` bytes passes the trace.
+pub fn rate_for(trace: Trace, depth: u64) -> RateNeeded {
+  require not trace.packets.is_empty()
+  claim terminates
+
+  // The rate passes the whole trace, and no lower one does.
+  claim if result is :at_least(rate, _) {
+    passes(trace.packets, rate, depth)
+      and every lower in 0..rate { not passes(trace.packets, lower, depth) }
+  }
+
+  claim if result is :at_least(rate, drops) and rate > 0 {
+    not drops.is_empty()
+      and lists_the_drops(drops, trace.packets, rate - 1, depth, trace.packets.size)
+  }
+
+  // It only gives up if every rate fails, and then it names the least depth for which one doesn't.
+  claim if result is :no_rate(least_depth) {
+    depth < least_depth
+      and passes(trace.packets, u64.max_value(), least_depth)
+      and every smaller in 0..least_depth {
+        every rate: u64 { not passes(trace.packets, rate, smaller) }
+      }
+  }
+
+  least_depth = smallest_depth(trace, u64.max_value())
+  if depth < least_depth { return :no_rate(least_depth) }
+
+  rate = smallest_rate(trace, depth)
+  :at_least(rate, if rate == 0 { [] } else { dropped_packets(trace, rate - 1, depth) })
+}
+
+// A higher rate never needs a deeper bucket, so this halves the range of rates, in 64 passes.
+fn smallest_rate(trace: Trace, depth: u64) -> u64 {
+  require not trace.packets.is_empty()
+  proved require passes(trace.packets, u64.max_value(), depth)
+  claim passes(trace.packets, result, depth)
+  claim result == 0 or not passes(trace.packets, result - 1, depth)
+
+  var low: u64 = 0, high = u64.max_value()
+  while low < high {
+    invariant low <= high and passes(trace.packets, high, depth)
+    invariant low == 0 or not passes(trace.packets, low - 1, depth)
+
+    middle = low + (high - low) / 2
+    if smallest_depth(trace, middle) <= depth { high = middle } else { low = middle + 1 }
+  }
+
+  high
 }
 
 // Whether `drops` has each of the first `count` packets that's dropped, once and in order, with its

@@ -81,18 +81,23 @@ fn expect_model_agrees(arrivals: [(u64, u64)], rate: u64) {
   expect link.packets.all(packet => packet.size <= sizing.depth)
 }
 
+// Every trace of four packets, with gaps of 0 to 2 microseconds and sizes of 1 to 3 bytes.
+fn small_traces() -> List<List<(u64, u64)>> {
+  List.filled_by(9.pow(4), code => {
+    var arrivals = List<(u64, u64)>(), time: u64 = 0
+    for place in 0..4 {
+      digit = u64(code / 9.pow(place) % 9)
+      time += digit / 3
+      arrivals.push((time, digit % 3 + 1))
+    }
+
+    arrivals
+  })
+}
+
 test "every small trace agrees with a plain policer" {
   for rate in [0, 1, 3_000_000, 4_000_000, 8_000_000, 20_000_000] {
-    for code in 0..9.pow(4) {
-      var arrivals = List<(u64, u64)>(), time: u64 = 0
-      for place in 0..4 {
-        digit = u64(code / 9.pow(place) % 9)
-        time += digit / 3
-        arrivals.push((time, digit % 3 + 1))
-      }
-
-      expect_model_agrees(arrivals, u64(rate))
-    }
+    for arrivals in small_traces() { expect_model_agrees(arrivals, u64(rate)) }
   }
 }
 
@@ -104,4 +109,66 @@ test "generated traces agree with a plain policer" (first: u32, rest: List<(u32,
   }
 
   expect_model_agrees(arrivals, rate)
+}
+
+test "a burst that holds the whole trace needs no rate at all" {
+  link = trace_of([(0, 100), (1, 100)])
+  expect rate_for(link, 200) == :at_least(0, [])
+  expect rate_for(link, 199) == :at_least(8_000_000, [drop(1, 1)])
+}
+
+test "no rate helps packets that arrive together" {
+  expect rate_for(trace_of([(0, 1000), (0, 1000), (10, 500)]), each(0, 1999)) == :no_rate(2000)
+}
+
+test "the highest rate may be just enough, or just too little" {
+  // In 1.6 seconds, each bit per second earns a fifth of a byte.
+  size = u64.max_value() / 5
+  expect rate_for(trace_of([(0, size), (1_600_000, size)]), size)
+    == :at_least(u64.max_value(), [drop(1, 1_600_000)])
+  expect rate_for(trace_of([(0, size + 1), (1_600_000, size + 1)]), size + 1) == :no_rate(size + 2)
+}
+
+fn expect_rate_agrees(link: Trace, depth: u64) {
+  match rate_for(link, depth) {
+    :at_least(rate, drops) => {
+      expect model_drops(link.packets, rate, depth).is_empty()
+      expect size_for(link, rate).depth <= depth
+      if rate > 0 {
+        expect not drops.is_empty() and drops == model_drops(link.packets, rate - 1, depth)
+        expect size_for(link, rate - 1).depth > depth
+      }
+    }
+    :no_rate(least_depth) => {
+      expect depth < least_depth
+      expect model_drops(link.packets, u64.max_value(), least_depth).is_empty()
+      expect not model_drops(link.packets, u64.max_value(), least_depth - 1).is_empty()
+    }
+  }
+}
+
+test "the rate for every small trace and burst agrees with a plain policer" {
+  for arrivals in small_traces() {
+    link = trace_of(arrivals)
+    for depth in 0..=link.total_bytes { expect_rate_agrees(link, depth) }
+  }
+}
+
+fn trace_with_gaps(gaps_and_sizes: [(u32, u16)]) -> Trace {
+  var arrivals: List<(u64, u64)> = [(0, 1500)], time: u64 = 0
+  for (gap, size) in gaps_and_sizes {
+    time += gap
+    arrivals.push((time, u64(size) + 1))
+  }
+
+  trace_of(arrivals)
+}
+
+test "the rate for a generated trace agrees with a plain policer" (
+  rest: List<(u32, u16)>,
+  depth: u64,
+) {
+  link = trace_with_gaps(rest)
+  expect_rate_agrees(link, depth)
+  expect_rate_agrees(link, depth % link.total_bytes)
 }
