@@ -57,29 +57,41 @@ fn fraction_times(digits: [u8], scale: Scale) -> u64? {
 }
 
 // Writes `count` divided by ten to the `places` exactly, with no zeros at the end of its fraction.
-pub fn text(count: u64, places: u8) -> Text {
+pub fn text(count: i128, places: u8) -> Text {
+  proved require count >= 0
   claim spells(result, count, pow10(places))
 
-  var units = count, kept = places
-  while kept > 0 and units % 10 == 0 {
-    // Dropping a zero from the fraction leaves the number the same.
-    invariant units * pow10(places) == count * pow10(kept)
+  digits = padded(count, Int(places) + 1)
+  point = digits.size - places
 
-    units /= 10
-    kept -= 1
+  // The zeros are dropped from the text, since dividing an i128 is slow.
+  var end = digits.size
+  while end > point and digits[end - 1] == '0' {
+    // Dropping a zero from the fraction leaves the number the same.
+    invariant point <= end <= digits.size
+    invariant value_of_digits(digits.bytes[..end], 10) * pow10(places) == count * pow10(end - point)
+
+    end -= 1
   }
 
-  with_point(units, kept)
+  with_point(digits[..end], point)
 }
 
-fn with_point(units: u64, places: u8) -> Text {
-  claim spells_digits(result, units, places)
+fn padded(count: i128, width: Int) -> Text {
+  proved require count >= 0
+  claim are_digits(result) and result.size >= width and value_of_digits(result, 10) == count
 
-  written = "{units}"
-  if places == 0 { return written }
+  written = "{count}"
+  if written.size >= width { return written }
 
-  digits = "{"0".repeat(max(places + 1 - written.size, 0))}{written}"
-  proof leading_zeros(digits.bytes[..digits.size - written.size], written)
-  point = digits.size - places
-  "{digits[..point]}.{digits[point..]}"
+  zeros = "0".repeat(width - written.size)
+  proof leading_zeros(zeros, written)
+  "{zeros}{written}"
+}
+
+fn with_point(digits: Str, point: Int) -> Text {
+  proved require are_digits(digits) and 1 <= point <= digits.size
+  claim spells_digits(result, value_of_digits(digits, 10), digits.size - point)
+
+  if point == digits.size { digits } else { "{digits[..point]}.{digits[point..]}" }
 }

@@ -1,4 +1,4 @@
-// The lines that answer a rate.
+// The lines that answer a question about a trace.
 must not panic
 
 part proofs/report
@@ -9,20 +9,20 @@ import ./fixed_point
 import ./notation { spells }
 import ./policer { microbits_in }
 import ./rate as rates
-import ./report_format { counted, is_report_line, is_row }
+import ./report_format { counted, is_depth_line, is_rate_line, is_row }
 import ./trace { Trace }
 
-// A longer list scrolls the depth off a small screen, so the depth is repeated after it.
+// A longer list scrolls the answer off a small screen, so the answer is repeated after it.
 const rows_on_a_screen = 20
 
 // Passes each line to `print` as it's made, since every packet of a long trace may be listed.
 // Numbers have no commas, so that they can be pasted into a configuration or a search.
-pub fn write<E>(name: Str, trace: Trace, rate: u64, print: fn(Str) fails E) {
+pub fn write_depth<E>(name: Str, trace: Trace, rate: u64, print: fn(Str) fails E) {
   require not trace.packets.is_empty()
 
   // Each line says just what `size_for` found, and no line is left out.
   claim before emit(line, _) {
-    is_report_line(
+    is_depth_line(
       line,
       emit.calls.size,
       name,
@@ -46,11 +46,48 @@ pub fn write<E>(name: Str, trace: Trace, rate: u64, print: fn(Str) fails E) {
     print,
   )
 
-  widths = column_widths(trace, sizing.drops)
-  emit(aligned(headings, widths, "shortfall (bytes)"), print)
-  for drop in sizing.drops { emit(row(trace, drop, widths), print) }
-
+  write_table(trace, sizing.drops, print)
   if sizing.drops.size > rows_on_a_screen { emit(answer, print) }
+}
+
+pub fn write_rate<E>(name: Str, trace: Trace, depth: u64, print: fn(Str) fails E) {
+  require not trace.packets.is_empty()
+
+  // Each line says just what `rate_for` found, and no line is left out.
+  claim before emit(line, _) {
+    is_rate_line(line, emit.calls.size, name, depth, trace.packets, bucket.rate_for(trace, depth))
+  }
+
+  claim if succeeds {
+    emit.calls.size >= match bucket.rate_for(trace, depth) {
+      :at_least(rate, drops) if rate > 0 => 3 + drops.size
+      else => 1
+    }
+  }
+
+  subject = "{name} with a burst of {in_units(depth, "byte")}"
+  match bucket.rate_for(trace, depth) {
+    :no_rate(least_depth) => emit(
+      "{subject} drops packets at every rate. It needs at least {in_units(least_depth, "byte")}.",
+      print,
+    )
+    :at_least(rate, drops) => {
+      answer = "{subject} needs a rate of {rates.format(rate)}."
+      emit(answer, print)
+      if rate == 0 { return }
+
+      packets = in_units(u64(trace.packets.size), "packet")
+      emit("A rate of {rates.format(rate - 1)} drops {drops.size} of {packets}:", print)
+      write_table(trace, drops, print)
+      if drops.size > rows_on_a_screen { emit(answer, print) }
+    }
+  }
+}
+
+fn write_table<E>(trace: Trace, drops: [Drop], print: fn(Str) fails E) {
+  widths = column_widths(trace, drops)
+  emit(aligned(headings, widths, "shortfall (bytes)"), print)
+  for drop in drops { emit(row(trace, drop, widths), print) }
 }
 
 // Every line goes through here, because a claim can't name the calls of `print` itself.
@@ -70,7 +107,8 @@ fn column_widths(trace: Trace, drops: [Drop]) -> [Int; 3] {
 }
 
 fn row(trace: Trace, drop: Drop, widths: [Int; 3]) -> Text {
-  proved require drop.index < trace.packets.size and drop.shortfall.value() <= microbits_in(1)
+  proved require drop.index < trace.packets.size
+  proved require drop.shortfall.value() <= microbits_in(u64.max_value())
   claim is_row(result, trace.packets, drop)
 
   (numbers, shortfall) = (cells(trace, drop), exact_bytes(drop.shortfall))
@@ -97,8 +135,8 @@ fn in_units(count: u64, noun: Str) -> Text {
 
 // A microbit is 0.000000125 bytes, so nine places are exact.
 fn exact_bytes(microbits: U128) -> Text {
-  proved require microbits.value() <= microbits_in(1)
+  proved require microbits.value() <= microbits_in(u64.max_value())
   claim spells(result, microbits.value(), microbits_in(1))
 
-  fixed_point.text(microbits.low * 125, 9)
+  fixed_point.text(microbits.wrap_to_i128() * 125, 9)
 }

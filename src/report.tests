@@ -1,7 +1,12 @@
-fn report(packets: Str, rate: u64) -> List<Text> {
-  var link = Trace.new(), lines = List<Text>()
+fn trace_of(packets: Str) -> Trace {
+  var link = Trace.new()
   for line in packets.lines() { link.add_line(line) }
-  write("link", link, rate, line => lines.push(line))
+  link
+}
+
+fn report(packets: Str, rate: u64) -> List<Text> {
+  var lines = List<Text>()
+  write_depth("link", trace_of(packets), rate, line => lines.push(line))
   lines
 }
 
@@ -45,3 +50,38 @@ test "a long list is complete, and the depth is repeated after it" {
 
 expect exact_bytes(U128 { low: 1 }) == "0.000000125"
 expect exact_bytes(U128 { low: 7_999_999 }) == "0.999999875"
+
+expect exact_bytes(u128.wrap(i128(u64.max_value()) * 8_000_000 - 1))
+  == "18446744073709551614.999999875"
+
+fn rate_report(packets: Str, depth: u64) -> List<Text> {
+  var lines = List<Text>()
+  write_rate("link", trace_of(packets), depth, line => lines.push(line))
+  lines
+}
+
+test "one bit per second less can be short by many bytes" {
+  expect rate_report("0 100000\n259200000000 100000", 100_000) == [
+    "link with a burst of 100000 bytes needs a rate of 4 bit/s.",
+    "A rate of 3 bit/s drops 1 of 2 packets:",
+    "  packet     time (us)  size (bytes)  shortfall (bytes)",
+    "       2  259200000000        100000  2800",
+  ]
+}
+
+test "there's no table if any rate will do, or none will" {
+  expect rate_report("5 1", 1) == ["link with a burst of 1 byte needs a rate of 0 bit/s."]
+  expect rate_report("5 1", 0)
+    == ["link with a burst of 0 bytes drops packets at every rate. It needs at least 1 byte."]
+}
+
+test "the rate is repeated after a long list" {
+  // At one bit per second less, every second packet is dropped.
+  count = each(20, 21)
+  var packets = ""
+  for second in 0..2 * count { packets.add("{second * 1_000_000} 64\n") }
+
+  lines = rate_report(packets, 64)
+  expect lines[count + 2].words().first() == "{2 * count}"
+  expect lines[count + 3..] == if count == 21 { lines[..1] } else { [] }
+}

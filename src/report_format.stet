@@ -1,11 +1,13 @@
 // What the lines of a report have to say, for the claims in report.stet. None of this is built.
-import ./bucket { Drop, Sizing }
+import ./bucket { Drop, RateNeeded, Sizing }
 import ./notation { spells }
 import ./policer { microbits_in }
+import ./rate as rates
 import ./trace { Packet }
 
-// Whether this is the right line at this position. The depth may be repeated after the last drop.
-pub spec fn is_report_line(
+// Whether this is the right line at this position in the answer to a rate. The first line may be
+// repeated after the last drop.
+pub spec fn is_depth_line(
   line: [u8],
   at: Int,
   name: [u8],
@@ -17,18 +19,48 @@ pub spec fn is_report_line(
     line == name + " at " + rate + " needs a burst of " + counted(sizing.depth, "byte") + "."
   } else if at == 1 {
     line
-      == "A burst of "
-        + counted(sizing.depth - 1, "byte")
-        + " drops "
-        + signed_decimal(sizing.drops.size)
-        + " of "
-        + counted(packets.size, "packet")
-        + ":"
-  } else if at == 2 {
-    true  // The columns' headings say nothing about the trace, and are left to the tests.
+      == "A burst of " + counted(sizing.depth - 1, "byte") + drops_of(sizing.drops, packets) + ":"
   } else {
-    sizing.drops.get(at - 3) is some(drop) and is_row(line, packets, drop)
+    is_table_line(line, at - 2, packets, sizing.drops)
   }
+}
+
+// The same, for the answer to `burst`.
+pub spec fn is_rate_line(
+  line: [u8],
+  at: Int,
+  name: [u8],
+  depth: Int,
+  packets: [Packet],
+  needed: RateNeeded,
+) -> Bool {
+  subject = name + " with a burst of " + counted(depth, "byte")
+  match needed {
+    :no_rate(least_depth) => at == 0
+      and line
+        == subject
+          + " drops packets at every rate. It needs at least "
+          + counted(least_depth, "byte")
+          + "."
+    :at_least(rate, drops) => if at == 0 or (rate > 0 and at == 3 + drops.size) {
+      line == subject + " needs a rate of " + rates.format(rate) + "."
+    } else if rate == 0 {
+      false
+    } else if at == 1 {
+      line == "A rate of " + rates.format(rate - 1) + drops_of(drops, packets) + ":"
+    } else {
+      is_table_line(line, at - 2, packets, drops)
+    }
+  }
+}
+
+spec fn drops_of(drops: [Drop], packets: [Packet]) -> [u8] {
+  " drops " + signed_decimal(drops.size) + " of " + counted(packets.size, "packet")
+}
+
+// The columns' headings come first. They say nothing about the trace, and are left to the tests.
+spec fn is_table_line(line: [u8], at: Int, packets: [Packet], drops: [Drop]) -> Bool {
+  at == 0 or (drops.get(at - 1) is some(drop) and is_row(line, packets, drop))
 }
 
 pub spec fn counted(count: Int, noun: [u8]) -> [u8] {

@@ -147,7 +147,7 @@ fn print_and_check(line: Str, ctrl_c: sockets.SignalQueue) {
 
 fn Shell.answer<E>(self, typed: Command, print: fn(Str) fails E) -> Next {
   // A report is for a trace that was asked for, under its own name and at the rate that was typed.
-  claim before report.write(name, loaded, rate, _) {
+  claim before report.write_depth(name, loaded, rate, _) {
     typed is :size(typed_rate, chosen)
       and rate == typed_rate
       and (chosen is none or chosen == name)
@@ -155,10 +155,10 @@ fn Shell.answer<E>(self, typed: Command, print: fn(Str) fails E) -> Next {
   }
 
   // Each of those is answered, once.
-  claim before report.write(name, _, _, _) { report.write(name: name) never called }
+  claim before report.write_depth(name, _, _, _) { report.write_depth(name: name) never called }
   claim if succeeds and typed is :size(_, chosen) {
     every name, _ in @traces {
-      if chosen is none or chosen == name { report.write(name: name) returned _ }
+      if chosen is none or chosen == name { report.write_depth(name: name) returned _ }
     }
   }
 
@@ -168,7 +168,7 @@ fn Shell.answer<E>(self, typed: Command, print: fn(Str) fails E) -> Next {
     :keyword(:help) => print(command.help)
     :keyword(:quit) => return :stop
     :size(rate, chosen) => for name, loaded in @traces {
-      if chosen is none or chosen == name { report.write(name, loaded, rate, print) }
+      if chosen is none or chosen == name { report.write_depth(name, loaded, rate, print) }
     }
   }
 
