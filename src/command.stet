@@ -1,65 +1,117 @@
-// What can be typed at the prompt: a rate with an optional trace's name, or a keyword.
+// What can be typed at the prompt: a question with an optional trace's name, or a keyword.
 part proofs/command
 
-import ./notation { asks_for, spells_rate }
+import ./notation { after_question, after_rate, after_size, asks_for }
 import ./rate as rates
+import ./size as sizes
 
 pub type Keyword = traces | help | quit
 
-// A rate with no name is for every trace.
-pub type Command = blank | keyword(Keyword) | size(rate: u64, name: Text?)
+// Rates are in bits per second, and depths in bytes.
+pub type Question =
+  | depth_at(rate: u64)   // RATE
+  | rate_for(depth: u64)  // burst SIZE
+
+// A question with no name is for every trace.
+pub type Command = blank | keyword(Keyword) | ask(Question, name: Text?)
 
 pub type Malformed { pub message: Text }
 
 pub const help = """
-  10 Mbit/s        find the smallest burst for each trace at that rate
-  10 Mbit/s NAME   the same, for one trace
-  traces           list the traces
-  help             show this
-  quit             leave, as Ctrl-D does
-  Tab completes a unit or a name, and Up recalls an earlier line.
-  Units are bit/s, bps and B/s (bytes), each with an optional k, M, G or T (powers of 1000).
+  10 Mbit/s             find the smallest burst that passes at that rate
+  burst 4 kB            find the smallest rate that passes with that burst
+  traces                list the traces
+  help                  show this
+  quit                  leave, as Ctrl-D does
+  End a rate or a burst with a trace's name to answer for just that trace.
+  A rate is in bit/s, bps or B/s (bytes), each with an optional k, M, G or T
+  (powers of 1000).
+  A size is in B or bytes, kB, MB or GB (powers of 1000), or KiB, MiB or GiB
+  (powers of 1024).
+  Tab completes a command, a unit or a name, and Up recalls an earlier line.
   """
 
 // `names` are those of the traces that are loaded.
 pub fn parse(line: Str, names: [Text]) -> Command {
-  claim if succeeds and result is :size(_, some(name)) { names.has(name) and not name.is_empty() }
+  claim if succeeds and result is :ask(_, some(name)) { names.has(name) and not name.is_empty() }
 
-  // The rate and the name are those on the line, and no part of it is ignored.
-  claim if succeeds and result is :size(rate, name) { asks_for(line, rate, name else "") }
+  // The question and the name are those on the line, and no part of it is ignored.
+  claim if succeeds and result is :ask(question, name) { asks_for(line, question, name else "") }
 
   // A malformed line is never passed over, or taken for a keyword.
   claim if succeeds and result is :blank { line.is_blank() }
   claim if succeeds and result is :keyword(keyword) { line.trim() == keyword.name }
 
-  // A line that has a rate, and no name or one that's loaded, is taken as that.
-  claim every rate: u64 {
+  // A line that has a question, and no name or one that's loaded, is taken as that.
+  claim every question: Question {
     every name: Text {
-      if asks_for(line, rate, name) and (name.is_empty() or names.has(name)) {
-        succeeds and result is :size(found, chosen) and found == rate and (chosen else "") == name
+      if asks_for(line, question, name) and (name.is_empty() or names.has(name)) {
+        succeeds
+          and result is :ask(found, chosen)
+          and found == question
+          and (chosen else "") == name
       }
     }
   } by {
-    rate_is_not_blank(line, rate, name)
+    question_is_not_blank(line, question, name)
   }
 
   if line.is_blank() { return :blank }
   if Keyword.from_name(line.trim()) is some(keyword) { return :keyword(keyword) }
 
-  fields = split(line)
-  if fields.number.is_empty() {
+  (question, rest) = read_question(line)
+  name = rest.trim()
+  if name.is_empty() { return :ask(question, none) }
+  known = names.first_where(known => known == name)
+    else fail Malformed { message: "no trace is named \"{name}\"" }
+  :ask(question, known)
+}
+
+// Each of these reads from the start of the text, and also returns what follows.
+fn read_question(line: Str) -> (Question, Str) {
+  claim if succeeds { after_question(line, result.0) == result.1.bytes }
+  claim every question: Question {
+    if after_question(line, question) is not none { succeeds and result.0 == question }
+  }
+
+  (word, after_word) = next_field(line.trim_start(), spaces)
+  if word == "burst" {
+    (depth, rest) = read_size(after_word)
+    return (:rate_for(depth), rest)
+  }
+
+  (rate, rest) = read_rate(line)
+  (:depth_at(rate), rest)
+}
+
+fn read_rate(text: Str) -> (u64, Str) {
+  claim if succeeds { after_rate(text, result.0) == result.1.bytes }
+  claim every rate: u64 {
+    if after_rate(text, rate) is not none { succeeds and result.0 == rate }
+  }
+
+  Fields { number, unit, rest } = split(text)
+  if number.is_empty() {
     fail Malformed { message: "type a rate such as 10 Mbit/s, or help" }
   }
 
-  rate = rates.parse(fields.number, fields.unit) catch problem {
-    fail Malformed { message: problem.message }
+  rate = rates.parse(number, unit) catch problem { fail Malformed { message: problem.message } }
+  (rate, rest)
+}
+
+fn read_size(text: Str) -> (u64, Str) {
+  claim if succeeds { after_size(text, result.0) == result.1.bytes }
+  claim every size: u64 {
+    if after_size(text, size) is not none { succeeds and result.0 == size }
   }
 
-  name = fields.name.trim()
-  if name.is_empty() { return :size(rate, none) }
-  known = names.first_where(known => known == name)
-    else fail Malformed { message: "no trace is named \"{name}\"" }
-  :size(rate, known)
+  Fields { number, unit, rest } = split(text)
+  if number.is_empty() {
+    fail Malformed { message: "type a size such as 4 kB, or help" }
+  }
+
+  size = sizes.parse(number, unit) catch problem { fail Malformed { message: problem.message } }
+  (size, rest)
 }
 
 // Each candidate would replace the line from the byte at `start` to its end.
@@ -68,7 +120,7 @@ pub data Completions { start: Size, candidates: List<Text> }
 // Returns the ways to finish the keyword, the unit or the name that the line ends in. Each one
 // makes a valid command.
 pub fn complete(line: Str, names: [Text]) -> Completions {
-  Fields { number, unit, name } = split(line)
+  Fields { number, unit, rest: name } = split(line)
   if number.is_empty() {
     return finish(line, line.trim_start(), Keyword.all.map(keyword => copy keyword.name))
   }
@@ -106,23 +158,16 @@ pub fn has_mistake(line: Str, names: [Text]) -> Bool {
   false
 }
 
-// The space after the number is optional. The name is the rest of the line, so it can have spaces.
-data Fields { number: Str, unit: Str, name: Str }
+// The space after the number is optional.
+data Fields { number: Str, unit: Str, rest: Str }
 
 const spaces = ascii_set_where(byte => byte.is_space())
 const ends_number = ascii_set_where(byte => byte.is_space() or byte.is_letter())
 
-fn split(line: Str) -> Fields {
-  claim every rate: u64 {
-    every name: Text {
-      asks_for(line, rate, name)
-        == (spells_rate(result.number, result.unit, rate) and result.name.trim() == name)
-    }
-  }
-
-  (number, after_number) = next_field(line.trim_start(), ends_number)
-  (unit, name) = next_field(after_number, spaces)
-  Fields { number, unit, name }
+fn split(text: Str) -> Fields {
+  (number, after_number) = next_field(text.trim_start(), ends_number)
+  (unit, rest) = next_field(after_number, spaces)
+  Fields { number, unit, rest }
 }
 
 fn next_field(text: Str, ends: AsciiSet) -> (Str, Str) {

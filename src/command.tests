@@ -1,15 +1,27 @@
 import ./fixed_point
 
-const loaded: List<Text> = ["uplink", "upstairs", "10G core", "help"]
+const loaded: List<Text> = ["uplink", "upstairs", "10G core", "help", "burst"]
 
 test "spaces around a rate don't matter" {
-  expect parse(each("10 Mbit/s", "10Mbit/s", " \t10  Mbit/s "), loaded) == :size(10_000_000, none)
+  expect parse(each("10 Mbit/s", "10Mbit/s", " \t10  Mbit/s "), loaded)
+    == :ask(:depth_at(10_000_000), none)
 }
 
 test "a name may have spaces or digits, or be a keyword" {
-  for name in loaded { expect parse("1kbps {name} ", loaded) == :size(1000, name) }
+  for name in loaded {
+    expect parse("1kbps {name} ", loaded) == :ask(:depth_at(1000), name)
+  }
 }
 
+test "burst takes a size, and then any name" {
+  line = each("burst 4 kB", "burst 4kB", " burst\t4000  bytes ")
+  expect parse(line, loaded) == :ask(:rate_for(4000), none)
+  for name in loaded {
+    expect parse("{line} {name}", loaded) == :ask(:rate_for(4000), name)
+  }
+}
+
+expect help.lines().all(line => line.size <= 80)
 expect parse(" ", loaded) == :blank
 expect parse(" help ", loaded) == :keyword(:help)
 
@@ -23,6 +35,19 @@ expect complaint("-5 Mbit/s") == "a rate starts with a number, such as 10 or 2.5
 expect complaint("10") == "the rate needs a unit, such as Mbit/s"
 expect complaint("10 000 bit/s").starts_with("unknown unit")
 expect complaint("10 Mbit/s up") == "no trace is named \"up\""
+
+expect complaint("burst") == "type a size such as 4 kB, or help"
+expect complaint("burst 4000") == "the size needs a unit, such as bytes or kB"
+expect complaint("burst 4 KB").starts_with("unknown unit: try B, kB")
+expect complaint("burst 4 kB/s").starts_with("unknown unit: try B, kB")
+expect complaint("burst 0.3 KiB") == "the size must be a whole number of bytes"
+expect complaint("burst 4 kB nosuch") == "no trace is named \"nosuch\""
+
+test "nothing before or after a size is ignored" {
+  line =
+    each("4 kB", "burst4 kB", "bursts 4 kB", "Burst 4 kB", "burst 4 kB 5 kB", "burst uplink 4 kB")
+  expect parse(line, loaded) fails Malformed { .. }
+}
 
 test "nothing before or after a rate is ignored" {
   line = each(

@@ -164,6 +164,71 @@ test "nothing is answered after quit" with scenarios {
   })
 }
 
+// The two traces in traces/, and two more.
+fn with_samples(scene: fn()) {
+  files = [
+    ("uplink.csv", "0,1500\n100,1500\n205,1500\n10000,64\n20000,1500\n20101,1500\n20206,1500\n"),
+    ("voice.txt", "0 200\n20000 200\n59000 200\n60000 200\n80000 200\n"),
+    ("pair.txt", "0 1000\n0 1000\n10 500\n"),
+    ("slow.txt", "0 100000\n259200000000 100000\n"),
+  ]
+  scenarios.run(main, autostart: false, files: files.map(x => (x.0, x.1.bytes)), scene)
+}
+
+const heading = "packet time (us) size (bytes) shortfall (bytes)"
+
+// Returns the lines of a session that succeeds, with single spaces.
+fn answers(input: Str, files: Str = "uplink.csv voice.txt") -> List<Text> {
+  ran = run_command(files, input: input)
+  expect (ran.exit_code, ran.stderr) == (0, "")
+  ran.stdout.lines().map(line => line.words().list().join(" "))
+}
+
+test "burst finds the rate, and a plain rate agrees" with scenarios {
+  with_samples(() => {
+    expect answers("burst 4 kB uplink") == [
+      "uplink with a burst of 4000 bytes needs a rate of 19.512196 Mbit/s.",
+      "A rate of 19.512195 Mbit/s drops 1 of 7 packets:",
+      heading,
+      "3 205 1500 0.000003125",
+    ]
+    expect answers("19.512196 Mbit/s uplink")[0].ends_with("needs a burst of 4000 bytes.")
+    expect answers("19.512195 Mbit/s uplink")[0].ends_with("needs a burst of 4001 bytes.")
+  })
+}
+
+test "a burst may pass at no rate, or at any" with scenarios {
+  with_samples(() => {
+    expect answers("burst 1000 bytes") == [
+      "uplink with a burst of 1000 bytes drops packets at every rate. It needs at least 1500 bytes.",
+      "voice with a burst of 1000 bytes needs a rate of 0 bit/s.",
+    ]
+  })
+}
+
+test "a burst has to hold the packets that arrive together" with scenarios {
+  with_samples(() => {
+    expect answers("burst 1.5kB\nburst 2 kB", "pair.txt") == [
+      "pair with a burst of 1500 bytes drops packets at every rate. It needs at least 2000 bytes.",
+      "pair with a burst of 2000 bytes needs a rate of 400 Mbit/s.",
+      "A rate of 399.999999 Mbit/s drops 1 of 3 packets:",
+      heading,
+      "3 10 500 0.00000125",
+    ]
+  })
+}
+
+test "over days, one bit per second is many bytes" with scenarios {
+  with_samples(() => {
+    expect answers("burst 100 kB", "slow.txt") == [
+      "slow with a burst of 100000 bytes needs a rate of 4 bit/s.",
+      "A rate of 3 bit/s drops 1 of 2 packets:",
+      heading,
+      "2 259200000000 100000 2800",
+    ]
+  })
+}
+
 // The claims stop at each module's edge, so this follows whole sessions from the files to the
 // output.
 type Arrivals = List<(u8, u8)> where 1 <= it.size <= 30  // each packet's gap, and its size less one

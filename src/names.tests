@@ -4,7 +4,7 @@ import ./command
 fn expect_each_can_be_picked(paths: [Text]) {
   names = for_files(paths) else return
   for name in names {
-    expect command.parse("1 bps {name}", names) == :size(1, name)
+    expect command.parse("1 bps {name}", names) == :ask(:depth_at(1), name)
   }
 }
 

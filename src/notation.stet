@@ -1,5 +1,6 @@
 // What numbers, rates and sizes mean as people write them, for the claims about reading and
 // printing them. None of this is built, and its arithmetic is exact.
+import ./command { Question }
 
 pub spec fn are_digits(text: [u8]) -> Bool {
   text.size > 0 and every byte in text { '0' <= byte <= '9' }
@@ -58,13 +59,42 @@ pub spec fn spells_size(number: [u8], symbol: [u8], size: Int) -> Bool {
 const number_bytes = ascii_set("0123456789.")
 const spaces = ascii_set(" \t\n\r\u{c}")
 
-// Whether the line is this rate and then this name, which may be empty, with nothing else but
-// spaces. The unit runs up to the next space.
-pub spec fn asks_for(line: [u8], rate: Int, name: [u8]) -> Bool {
+// A text that's cut into a number, its unit and the rest. The unit runs up to the next space.
+pub spec fn fields_of(line: [u8]) -> ([u8], [u8], [u8]) {
   text = line.trim_start_chars(spaces)
   number_end = text.skip(0, number_bytes)
   after_number = text[number_end..].trim_start_chars(spaces)
   unit_end = after_number.find_in_or_end(spaces)
-  spells_rate(text[..number_end], after_number[..unit_end], rate)
-    and after_number[unit_end..].trim_chars(spaces) == name
+  (text[..number_end], after_number[..unit_end], after_number[unit_end..].trim_start_chars(spaces))
+}
+
+// If the text starts with this rate, what follows it.
+pub spec fn after_rate(text: [u8], rate: Int) -> [u8]? {
+  (number, unit, rest) = fields_of(text)
+  if spells_rate(number, unit, rate) { rest } else { none }
+}
+
+pub spec fn after_size(text: [u8], size: Int) -> [u8]? {
+  (number, unit, rest) = fields_of(text)
+  if spells_size(number, unit, size) { rest } else { none }
+}
+
+// If the line's first word is this one, what follows it.
+pub spec fn after_word(line: [u8], word: [u8]) -> [u8]? {
+  text = line.trim_start_chars(spaces)
+  end = text.find_in_or_end(spaces)
+  if text[..end] == word { text[end..].trim_start_chars(spaces) } else { none }
+}
+
+pub spec fn after_question(line: [u8], question: Question) -> [u8]? {
+  match question {
+    :depth_at(rate) => after_rate(line, rate)
+    :rate_for(depth) => after_size(try after_word(line, "burst"), depth)
+  }
+}
+
+// Whether the line is this question and then this name, which may be empty, with nothing else but
+// spaces.
+pub spec fn asks_for(line: [u8], question: Question, name: [u8]) -> Bool {
+  after_question(line, question) is some(rest) and rest.trim_chars(spaces) == name
 }

@@ -5,6 +5,7 @@ part proofs/report
 
 import u128 { U128 }
 import ./bucket { Drop }
+import ./command { Question }
 import ./fixed_point
 import ./notation { spells }
 import ./policer { microbits_in }
@@ -17,7 +18,25 @@ const rows_on_a_screen = 20
 
 // Passes each line to `print` as it's made, since every packet of a long trace may be listed.
 // Numbers have no commas, so that they can be pasted into a configuration or a search.
-pub fn write_depth<E>(name: Str, trace: Trace, rate: u64, print: fn(Str) fails E) {
+pub fn write<E>(name: Str, trace: Trace, question: Question, print: fn(Str) fails E) {
+  require not trace.packets.is_empty()
+
+  // The answer is to the question that was asked, and there's only one.
+  claim write_depth.calls.size + write_rate.calls.size <= 1
+  claim if succeeds {
+    match question {
+      :depth_at(rate) => write_depth(name, trace, rate, _) returned _
+      :rate_for(depth) => write_rate(name, trace, depth, _) returned _
+    }
+  }
+
+  match question {
+    :depth_at(rate) => write_depth(name, trace, rate, print)
+    :rate_for(depth) => write_rate(name, trace, depth, print)
+  }
+}
+
+fn write_depth<E>(name: Str, trace: Trace, rate: u64, print: fn(Str) fails E) {
   require not trace.packets.is_empty()
 
   // Each line says just what `size_for` found, and no line is left out.
@@ -50,7 +69,7 @@ pub fn write_depth<E>(name: Str, trace: Trace, rate: u64, print: fn(Str) fails E
   if sizing.drops.size > rows_on_a_screen { emit(answer, print) }
 }
 
-pub fn write_rate<E>(name: Str, trace: Trace, depth: u64, print: fn(Str) fails E) {
+fn write_rate<E>(name: Str, trace: Trace, depth: u64, print: fn(Str) fails E) {
   require not trace.packets.is_empty()
 
   // Each line says just what `rate_for` found, and no line is left out.

@@ -146,19 +146,19 @@ fn print_and_check(line: Str, ctrl_c: sockets.SignalQueue) {
 }
 
 fn Shell.answer<E>(self, typed: Command, print: fn(Str) fails E) -> Next {
-  // A report is for a trace that was asked for, under its own name and at the rate that was typed.
-  claim before report.write_depth(name, loaded, rate, _) {
-    typed is :size(typed_rate, chosen)
-      and rate == typed_rate
+  // A report is for a trace that was asked for, under its own name, and answers what was typed.
+  claim before report.write(name, loaded, question, _) {
+    typed is :ask(asked, chosen)
+      and question == asked
       and (chosen is none or chosen == name)
       and @traces.get(name) == loaded
   }
 
   // Each of those is answered, once.
-  claim before report.write_depth(name, _, _, _) { report.write_depth(name: name) never called }
-  claim if succeeds and typed is :size(_, chosen) {
+  claim before report.write(name, _, _, _) { report.write(name: name) never called }
+  claim if succeeds and typed is :ask(_, chosen) {
     every name, _ in @traces {
-      if chosen is none or chosen == name { report.write_depth(name: name) returned _ }
+      if chosen is none or chosen == name { report.write(name: name) returned _ }
     }
   }
 
@@ -167,8 +167,8 @@ fn Shell.answer<E>(self, typed: Command, print: fn(Str) fails E) -> Next {
     :keyword(:traces) => @list_traces(print)
     :keyword(:help) => print(command.help)
     :keyword(:quit) => return :stop
-    :size(rate, chosen) => for name, loaded in @traces {
-      if chosen is none or chosen == name { report.write_depth(name, loaded, rate, print) }
+    :ask(question, chosen) => for name, loaded in @traces {
+      if chosen is none or chosen == name { report.write(name, loaded, question, print) }
     }
   }
 

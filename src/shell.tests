@@ -27,7 +27,7 @@ fn shell_with(counts: [Int]) -> Shell {
   Shell { traces }
 }
 
-const every_drop: Command = :size(1_000_000_000, none)
+const every_drop: Command = :ask(:depth_at(1_000_000_000), none)
 const incomplete = "\nInterrupted, so this answer is incomplete."
 
 // At Ctrl-C a terminal throws away what it hasn't shown yet, which can be hundreds of rows.
