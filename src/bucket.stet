@@ -7,7 +7,9 @@ must not panic
 part proofs/bucket
 
 import u128 { U128 }
-import ./policer { microbits_in, overruns, passes, shortfall_at, tokens_at }
+import ./policer {
+  bytes_dropped, microbits_in, most_in_a_row, overruns, passes, run_before, shortfall_at, tokens_at,
+}
 import ./trace { Packet, Trace }
 
 const microbits_per_byte = 8_000_000
@@ -40,7 +42,7 @@ pub fn size_for(trace: Trace, rate: u64) -> Sizing {
 
   depth = smallest_depth(trace, rate)
   proof peak_decides_every_depth(trace.packets, rate, depth)
-  Sizing { depth, drops: dropped_packets(trace, rate, depth - 1) }
+  Sizing { depth, drops: police(trace, rate, depth - 1).drops }
 }
 
 pub type RateNeeded =
@@ -78,7 +80,7 @@ pub fn rate_for(trace: Trace, depth: u64) -> RateNeeded {
   if depth < least_depth { return :no_rate(least_depth) }
 
   rate = smallest_rate(trace, depth)
-  :at_least(rate, if rate == 0 { [] } else { dropped_packets(trace, rate - 1, depth) })
+  :at_least(rate, if rate == 0 { [] } else { police(trace, rate - 1, depth).drops })
 }
 
 // A higher rate never needs a deeper bucket, so this halves the range of rates, in 64 passes.
@@ -98,6 +100,34 @@ fn smallest_rate(trace: Trace, depth: u64) -> u64 {
   }
 
   high
+}
+
+// `longest_run` is the most packets that are dropped in a row.
+pub data Losses { drops: List<Drop>, bytes: u64, longest_run: Size }
+
+// `spare` is the bytes that the bucket could shrink by, and still pass.
+pub type Verdict = passes(spare: u64) | loses(Losses)
+
+// Runs a policer with this rate and depth over the trace.
+pub fn check(trace: Trace, rate: u64, depth: u64) -> Verdict {
+  require not trace.packets.is_empty()
+  claim terminates
+  claim (result is :passes(_)) == passes(trace.packets, rate, depth)
+
+  // What's left without the spare bytes is just what a plain rate asks for.
+  claim if result is :passes(spare) { depth - spare == size_for(trace, rate).depth }
+  claim if result is :loses(losses) {
+    not losses.drops.is_empty() and are_the_losses(losses, trace.packets, rate, depth)
+  }
+
+  needed = smallest_depth(trace, rate)
+  if needed <= depth { :passes(depth - needed) } else { :loses(police(trace, rate, depth)) }
+}
+
+spec fn are_the_losses(losses: Losses, packets: [Packet], rate: Int, depth: Int) -> Bool {
+  lists_the_drops(losses.drops, packets, rate, depth, packets.size)
+    and losses.bytes == bytes_dropped(packets, rate, depth, packets.size)
+    and losses.longest_run == most_in_a_row(packets, rate, depth, packets.size)
 }
 
 // Whether `drops` has each of the first `count` packets that's dropped, once and in order, with its
@@ -152,28 +182,37 @@ fn smallest_depth(trace: Trace, rate: u64) -> u64 {
   bytes_to_hold(peak)
 }
 
-fn dropped_packets(trace: Trace, rate: u64, depth: u64) -> List<Drop> {
-  claim lists_the_drops(result, trace.packets, rate, depth, trace.packets.size)
+fn police(trace: Trace, rate: u64, depth: u64) -> Losses {
+  claim are_the_losses(result, trace.packets, rate, depth)
 
   capacity = microbits(depth)
   var spent = u128.zero, drops = List<Drop>()
+  var bytes: u64 = 0, run: Size = 0, longest_run: Size = 0
   for index in 0..trace.packets.size {
     invariant spent.value() <= capacity.value()
     invariant capacity.value() - spent.value()
       == tokens_after(trace.packets, rate, depth, index - 1)
     invariant drops.size <= index
     invariant lists_the_drops(drops, trace.packets, rate, depth, index)
+    invariant bytes == bytes_dropped(trace.packets, rate, depth, index)
+    invariant bytes <= trace.packets[..index].sum(packet => packet.size)
+    invariant run <= index and run == run_before(trace.packets, rate, depth, index)
+    invariant longest_run == most_in_a_row(trace.packets, rate, depth, index)
 
     spent = after_refill(spent, trace, rate, index)
     needed = plus_bytes(spent, trace.packets[index].size)
     if needed.checked_sub(capacity) is some(shortfall) and shortfall != u128.zero {
       drops.push(Drop { index, shortfall })
+      bytes += trace.packets[index].size
+      run += 1
+      longest_run = max(longest_run, run)
     } else {
       spent = needed
+      run = 0
     }
   }
 
-  drops
+  Losses { drops, bytes, longest_run }
 }
 
 // Returns how far the bucket is below full when this packet arrives, if it was `spent` below full

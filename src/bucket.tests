@@ -172,3 +172,51 @@ test "the rate for a generated trace agrees with a plain policer" (
   expect_rate_agrees(link, depth)
   expect_rate_agrees(link, depth % link.total_bytes)
 }
+
+test "a run of drops ends at a packet that passes" {
+  link = trace_of([(0, 9), (0, 1), (0, 8), (0, 7), (0, 6), (0, 1), (0, 5)])
+  :loses(losses) = check(link, 0, 2) else panic("most of these packets are too large")
+  expect (losses.drops.size, losses.bytes, losses.longest_run) == (5, 35, 3)
+}
+
+test "a check of the largest sizes" {
+  most = u64.max_value()
+  expect check(trace_of([(0, 1)]), most, most) == :passes(most - 1)
+  expect check(trace_of([(0, most)]), most, 0) == :loses(Losses {
+    drops: [Drop { index: 0, shortfall: u128.mul_wide(most, 8_000_000) }],
+    bytes: most,
+    longest_run: 1,
+  })
+}
+
+fn expect_check_agrees(link: Trace, rate: u64, depth: u64) {
+  drops = model_drops(link.packets, rate, depth)
+  match check(link, rate, depth) {
+    :passes(spare) => expect drops.is_empty() and depth - spare == size_for(link, rate).depth
+    :loses(losses) => {
+      expect not drops.is_empty() and losses.drops == drops
+      expect losses.bytes == drops.sum(each_drop => link.packets[each_drop.index].size)
+
+      var marks = List.filled(link.packets.size, u8(' '))
+      for each_drop in drops { marks[each_drop.index] = 'x' }
+      expect marks.words().map(run => run.size).max() == losses.longest_run
+    }
+  }
+
+  expect drops.is_empty() == (rate_for(link, depth) is :at_least(least, _) and least <= rate)
+}
+
+test "a check of every small trace agrees with a plain policer, and with the other answers" {
+  for arrivals in small_traces() {
+    link = trace_of(arrivals)
+    for rate in [0, 3_000_000, 8_000_000] {
+      for depth in 0..=5 { expect_check_agrees(link, u64(rate), u64(depth)) }
+    }
+  }
+}
+
+test "so does a check of a generated trace" (rest: List<(u32, u16)>, rate: u32, depth: u64) {
+  link = trace_with_gaps(rest)
+  expect_check_agrees(link, rate, depth)
+  expect_check_agrees(link, rate, depth % link.total_bytes)
+}

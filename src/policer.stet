@@ -25,7 +25,30 @@ pub spec fn passes(packets: [Packet], rate: Int, depth: Int) -> Bool {
   every i in 0..packets.size { shortfall_at(packets, rate, depth, i) <= 0 }
 }
 
-// The same question with no bucket: whether the packets from `first` to `last` are more than the
+pub spec fn is_dropped(packets: [Packet], rate: Int, depth: Int, i: Int) -> Bool {
+  shortfall_at(packets, rate, depth, i) > 0
+}
+
+// The bytes that are dropped from the first `count` packets.
+pub spec fn bytes_dropped(packets: [Packet], rate: Int, depth: Int, count: Int) -> Int {
+  if count <= 0 or count > packets.size { return 0 }
+  last = if is_dropped(packets, rate, depth, count - 1) { packets[count - 1].size } else { 0 }
+  bytes_dropped(packets, rate, depth, count - 1) + last
+}
+
+// How many packets in a row are dropped, counting back from the last of the first `count`.
+pub spec fn run_before(packets: [Packet], rate: Int, depth: Int, count: Int) -> Int {
+  if count <= 0 or not is_dropped(packets, rate, depth, count - 1) { return 0 }
+  run_before(packets, rate, depth, count - 1) + 1
+}
+
+// The most packets in a row that are dropped from the first `count`.
+pub spec fn most_in_a_row(packets: [Packet], rate: Int, depth: Int, count: Int) -> Int {
+  if count <= 0 { return 0 }
+  max(most_in_a_row(packets, rate, depth, count - 1), run_before(packets, rate, depth, count))
+}
+
+// A test that needs no bucket: whether the packets from `first` to `last` are more than the
 // rate earns between those two, plus one burst.
 pub spec fn overruns(packets: [Packet], rate: Int, depth: Int, first: Int, last: Int) -> Bool {
   0 <= first <= last < packets.size
