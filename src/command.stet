@@ -9,8 +9,9 @@ pub type Keyword = traces | help | quit
 
 // Rates are in bits per second, and depths in bytes.
 pub type Question =
-  | depth_at(rate: u64)   // RATE
-  | rate_for(depth: u64)  // burst SIZE
+  | depth_at(rate: u64)           // RATE
+  | rate_for(depth: u64)          // burst SIZE
+  | check(rate: u64, depth: u64)  // check RATE SIZE
 
 // A question with no name is for every trace.
 pub type Command = blank | keyword(Keyword) | ask(Question, name: Text?)
@@ -18,12 +19,13 @@ pub type Command = blank | keyword(Keyword) | ask(Question, name: Text?)
 pub type Malformed { pub message: Text }
 
 pub const help = """
-  10 Mbit/s             find the smallest burst that passes at that rate
-  burst 4 kB            find the smallest rate that passes with that burst
-  traces                list the traces
-  help                  show this
-  quit                  leave, as Ctrl-D does
-  End a rate or a burst with a trace's name to answer for just that trace.
+  10 Mbit/s              find the smallest burst that passes at that rate
+  burst 4 kB             find the smallest rate that passes with that burst
+  check 10 Mbit/s 4 kB   show what a policer with that rate and burst drops
+  traces                 list the traces
+  help                   show this
+  quit                   leave, as Ctrl-D does
+  Add a NAME to any of the first three to answer for just that trace.
   A rate is in bit/s, bps or B/s (bytes), each with an optional k, M, G or T
   (powers of 1000).
   A size is in B or bytes, kB, MB or GB (powers of 1000), or KiB, MiB or GiB
@@ -78,6 +80,12 @@ fn read_question(line: Str) -> (Question, Str) {
   if word == "burst" {
     (depth, rest) = read_size(after_word)
     return (:rate_for(depth), rest)
+  }
+
+  if word == "check" {
+    (rate, after_the_rate) = read_rate(after_word)
+    (depth, rest) = read_size(after_the_rate)
+    return (:check(rate, depth), rest)
   }
 
   (rate, rest) = read_rate(line)

@@ -1,6 +1,6 @@
 import ./fixed_point
 
-const loaded: List<Text> = ["uplink", "upstairs", "10G core", "help", "burst"]
+const loaded: List<Text> = ["uplink", "upstairs", "10G core", "help", "burst", "check"]
 
 test "spaces around a rate don't matter" {
   expect parse(each("10 Mbit/s", "10Mbit/s", " \t10  Mbit/s "), loaded)
@@ -18,6 +18,15 @@ test "burst takes a size, and then any name" {
   expect parse(line, loaded) == :ask(:rate_for(4000), none)
   for name in loaded {
     expect parse("{line} {name}", loaded) == :ask(:rate_for(4000), name)
+  }
+}
+
+test "check takes a rate, a size, and then any name" {
+  line = each("check 10 Mbit/s 5 KiB", "check 10Mbps 5KiB", " check\t1.25 MB/s  5120  B ")
+  question = Question.check(10_000_000, 5120)
+  expect parse(line, loaded) == :ask(question, none)
+  for name in loaded {
+    expect parse("{line} {name}", loaded) == :ask(question, name)
   }
 }
 
@@ -42,6 +51,9 @@ expect complaint("burst 4 KB").starts_with("unknown unit: try B, kB")
 expect complaint("burst 4 kB/s").starts_with("unknown unit: try B, kB")
 expect complaint("burst 0.3 KiB") == "the size must be a whole number of bytes"
 expect complaint("burst 4 kB nosuch") == "no trace is named \"nosuch\""
+expect complaint("check") == "type a rate such as 10 Mbit/s, or help"
+expect complaint("check 10 Mbit/s") == "type a size such as 4 kB, or help"
+expect complaint("check 4 kB 10 Mbit/s").starts_with("unknown unit: try kbit/s")
 
 test "nothing before or after a size is ignored" {
   line =

@@ -229,6 +229,73 @@ test "over days, one bit per second is many bytes" with scenarios {
   })
 }
 
+test "check lists and counts what a policer drops" with scenarios {
+  with_samples(() => {
+    expect answers("check 10 Mbit/s 1.5 KiB uplink") == [
+      "uplink at 10 Mbit/s with a burst of 1536 bytes drops 4 of 7 packets.",
+      "That's 6000 of 9064 bytes, and at most 2 packets in a row.",
+      heading,
+      "2 100 1500 1339",
+      "3 205 1500 1207.75",
+      "6 20101 1500 1337.75",
+      "7 20206 1500 1206.5",
+    ]
+  })
+}
+
+test "check says how far the burst could shrink" with scenarios {
+  with_samples(() => {
+    expect answers("check 10Mbps 5KiB uplink") == [
+      "uplink at 10 Mbit/s with a burst of 5120 bytes passes every packet, with 876 bytes to spare.",
+    ]
+    expect answers("check 10 Mbit/s 4244 B uplink") == [
+      "uplink at 10 Mbit/s with a burst of 4244 bytes passes every packet, with 0 bytes to spare.",
+    ]
+    expect answers("check 10 Mbit/s 4243 B uplink") == [
+      "uplink at 10 Mbit/s with a burst of 4243 bytes drops 1 of 7 packets.",
+      "That's 1500 of 9064 bytes, and at most 1 packet in a row.",
+      heading,
+      "3 205 1500 0.75",
+    ]
+  })
+}
+
+test "a burst of nothing drops everything, which isn't a failure" with scenarios {
+  with_samples(() => {
+    expect answers("check 80 kbit/s 0 B voice") == [
+      "voice at 80 kbit/s with a burst of 0 bytes drops 5 of 5 packets.",
+      "That's 1000 of 1000 bytes, and at most 5 packets in a row.",
+      heading,
+      "1 0 200 200",
+      "2 20000 200 200",
+      "3 59000 200 200",
+      "4 60000 200 200",
+      "5 80000 200 200",
+    ]
+  })
+}
+
+// Each line, and the start of the reason that it's refused.
+const malformed: List<(Text, Text)> = [
+  ("burst", "type a size"),
+  ("burst 4000", "the size needs a unit"),
+  ("burst 4 KB", "unknown unit"),
+  ("burst 0.3 KiB", "the size must be a whole number"),
+  ("burst 4 kB/s", "unknown unit"),
+  ("burst 4 kB nosuch", "no trace is named"),
+  ("check 10 Mbit/s", "type a size"),
+  ("check 4 kB 10 Mbit/s", "unknown unit"),
+]
+
+test "a malformed burst or check is reported, and the rest are answered" with scenarios {
+  (line, reason) = each(malformed)
+  with_traces(() => {
+    ran = run_lines("\n{line}\n10 Mbit/s voice\n")
+    expect (ran.exit_code, ran.stdout) == (1, voice_report)
+    expect ran.stderr.starts_with("burst: line 2: {reason}") and ran.stderr.lines().size == 1
+  })
+}
+
 // The claims stop at each module's edge, so this follows whole sessions from the files to the
 // output.
 type Arrivals = List<(u8, u8)> where 1 <= it.size <= 30  // each packet's gap, and its size less one
@@ -358,6 +425,14 @@ test "Enter is refused until the whole line is valid" with scenarios {
     press(shell, " Mbit/s x{left}\r", "no trace is named \"x\"")
     expect not screen(shell).contains("needs a burst")
     press(shell, "{ctrl_d}\r", "voice at 10 Mbit/s needs a burst of 200 bytes.")
+  })
+}
+
+test "Enter is refused for a malformed burst or check" with scenarios {
+  (line, reason) = each(malformed)
+  at_prompt(shell => {
+    press(shell, "{line}\r", reason)
+    expect not screen(shell).contains("with a burst of")
   })
 }
 

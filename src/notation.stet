@@ -90,6 +90,7 @@ pub spec fn after_question(line: [u8], question: Question) -> [u8]? {
   match question {
     :depth_at(rate) => after_rate(line, rate)
     :rate_for(depth) => after_size(try after_word(line, "burst"), depth)
+    :check(rate, depth) => after_size(try after_rate(try after_word(line, "check"), rate), depth)
   }
 }
 

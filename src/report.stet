@@ -10,7 +10,7 @@ import ./fixed_point
 import ./notation { spells }
 import ./policer { microbits_in }
 import ./rate as rates
-import ./report_format { counted, is_depth_line, is_rate_line, is_row }
+import ./report_format { counted, is_check_line, is_depth_line, is_rate_line, is_row }
 import ./trace { Trace }
 
 // A longer list scrolls the answer off a small screen, so the answer is repeated after it.
@@ -22,17 +22,19 @@ pub fn write<E>(name: Str, trace: Trace, question: Question, print: fn(Str) fail
   require not trace.packets.is_empty()
 
   // The answer is to the question that was asked, and there's only one.
-  claim write_depth.calls.size + write_rate.calls.size <= 1
+  claim write_depth.calls.size + write_rate.calls.size + write_check.calls.size <= 1
   claim if succeeds {
     match question {
       :depth_at(rate) => write_depth(name, trace, rate, _) returned _
       :rate_for(depth) => write_rate(name, trace, depth, _) returned _
+      :check(rate, depth) => write_check(name, trace, rate, depth, _) returned _
     }
   }
 
   match question {
     :depth_at(rate) => write_depth(name, trace, rate, print)
     :rate_for(depth) => write_rate(name, trace, depth, print)
+    :check(rate, depth) => write_check(name, trace, rate, depth, print)
   }
 }
 
@@ -99,6 +101,50 @@ fn write_rate<E>(name: Str, trace: Trace, depth: u64, print: fn(Str) fails E) {
       emit("A rate of {rates.format(rate - 1)} drops {drops.size} of {packets}:", print)
       write_table(trace, drops, print)
       if drops.size > rows_on_a_screen { emit(answer, print) }
+    }
+  }
+}
+
+fn write_check<E>(name: Str, trace: Trace, rate: u64, depth: u64, print: fn(Str) fails E) {
+  require not trace.packets.is_empty()
+
+  // Each line says just what `check` found, and no line is left out.
+  claim before emit(line, _) {
+    is_check_line(
+      line,
+      emit.calls.size,
+      name,
+      rates.format(rate),
+      depth,
+      trace.packets,
+      bucket.check(trace, rate, depth),
+    )
+  }
+
+  claim if succeeds {
+    emit.calls.size >= match bucket.check(trace, rate, depth) {
+      :passes(_) => 1
+      :loses(losses) => 3 + losses.drops.size
+    }
+  }
+
+  subject = "{name} at {rates.format(rate)} with a burst of {in_units(depth, "byte")}"
+  match bucket.check(trace, rate, depth) {
+    :passes(spare) =>
+      emit("{subject} passes every packet, with {in_units(spare, "byte")} to spare.", print)
+    :loses(losses) => {
+      packets = in_units(u64(trace.packets.size), "packet")
+      answer = "{subject} drops {losses.drops.size} of {packets}."
+      bytes = in_units(trace.total_bytes, "byte")
+      run = in_units(u64(losses.longest_run), "packet")
+      detail = "That's {losses.bytes} of {bytes}, and at most {run} in a row."
+      emit(answer, print)
+      emit(detail, print)
+      write_table(trace, losses.drops, print)
+      if losses.drops.size > rows_on_a_screen {
+        emit(answer, print)
+        emit(detail, print)
+      }
     }
   }
 }

@@ -85,3 +85,25 @@ test "the rate is repeated after a long list" {
   expect lines[count + 2].words().first() == "{2 * count}"
   expect lines[count + 3..] == if count == 21 { lines[..1] } else { [] }
 }
+
+fn check_report(packets: Str, rate: u64, depth: u64) -> List<Text> {
+  var lines = List<Text>()
+  write_check("link", trace_of(packets), rate, depth, line => lines.push(line))
+  lines
+}
+
+test "a count of one is singular in a check" {
+  expect check_report("5 1", 0, 2)
+    == ["link at 0 bit/s with a burst of 2 bytes passes every packet, with 1 byte to spare."]
+  expect check_report("5 1", 0, 0)[..2] == [
+    "link at 0 bit/s with a burst of 0 bytes drops 1 of 1 packet.",
+    "That's 1 of 1 byte, and at most 1 packet in a row.",
+  ]
+}
+
+test "both lines of a check are repeated after a long list" {
+  count = each(20, 21)
+  lines = check_report("0 64\n".repeat(count), 1000, 1)
+  expect lines[count + 2].words().first() == "{count}"
+  expect lines[count + 3..] == if count == 21 { lines[..2] } else { [] }
+}

@@ -1,5 +1,5 @@
 // What the lines of a report have to say, for the claims in report.stet. None of this is built.
-import ./bucket { Drop, RateNeeded, Sizing }
+import ./bucket { Drop, RateNeeded, Sizing, Verdict }
 import ./notation { spells }
 import ./policer { microbits_in }
 import ./rate as rates
@@ -50,6 +50,39 @@ pub spec fn is_rate_line(
       line == "A rate of " + rates.format(rate - 1) + drops_of(drops, packets) + ":"
     } else {
       is_table_line(line, at - 2, packets, drops)
+    }
+  }
+}
+
+// The same, for the answer to `check`. Its first two lines may be repeated.
+pub spec fn is_check_line(
+  line: [u8],
+  at: Int,
+  name: [u8],
+  rate: [u8],
+  depth: Int,
+  packets: [Packet],
+  verdict: Verdict,
+) -> Bool {
+  subject = name + " at " + rate + " with a burst of " + counted(depth, "byte")
+  match verdict {
+    :passes(spare) => at == 0
+      and line == subject + " passes every packet, with " + counted(spare, "byte") + " to spare."
+    :loses(losses) => if at == 0 or at == 3 + losses.drops.size {
+      line == subject + drops_of(losses.drops, packets) + "."
+    } else if at == 1 or at == 4 + losses.drops.size {
+      bytes = counted(packets.sum(packet => packet.size), "byte")
+      run = counted(losses.longest_run, "packet")
+      line
+        == "That's "
+          + signed_decimal(losses.bytes)
+          + " of "
+          + bytes
+          + ", and at most "
+          + run
+          + " in a row."
+    } else {
+      is_table_line(line, at - 2, packets, losses.drops)
     }
   }
 }
