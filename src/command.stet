@@ -1,6 +1,7 @@
 // What can be typed at the prompt: a question with an optional trace's name, or a keyword.
 part proofs/command
 
+import ./fixed_point { Scale }
 import ./notation { after_question, after_rate, after_size, asks_for }
 import ./rate as rates
 import ./size as sizes
@@ -125,19 +126,20 @@ fn read_size(text: Str) -> (u64, Str) {
 // Each candidate would replace the line from the byte at `start` to its end.
 pub data Completions { start: Size, candidates: List<Text> }
 
-// Returns the ways to finish the keyword, the unit or the name that the line ends in. Each one
-// makes a valid command.
+// Returns the ways to finish the command's word, the unit or the name that the line ends in. Each
+// one makes a valid command, or the start of one.
 pub fn complete(line: Str, names: [Text]) -> Completions {
-  Fields { number, unit, rest: name } = split(line)
-  if number.is_empty() {
-    return finish(line, line.trim_start(), Keyword.all.map(keyword => copy keyword.name))
+  match last_part(line) {
+    :word(begun) => finish(line, begun, first_words())
+    :amount(amount, number, begun) =>
+      finish(line, begun, amount.unit_symbols().filter(symbol => amount.accepts(number, symbol)))
+    :name(begun) => finish(line, begun, names)
+    :after_mistake => finish(line, "", [])
   }
+}
 
-  if name.is_empty() and line.ends_with(unit) {
-    return finish(line, unit, rates.unit_symbols().filter(symbol => is_rate(number, symbol)))
-  }
-
-  finish(line, name, if is_rate(number, unit) { names } else { [] })
+fn first_words() -> List<Text> {
+  ["burst", "check"] + Keyword.all.map(keyword => copy keyword.name)
 }
 
 fn finish(line: Str, begun: Str, words: [Text]) -> Completions {
@@ -149,21 +151,63 @@ fn finish(line: Str, begun: Str, words: [Text]) -> Completions {
   }
 }
 
-fn is_rate(number: Str, unit: Str) -> Bool {
-  _ = rates.parse(number, unit) catch _ { return false }
-  true
-}
-
 // Whether the line has a mistake in it, as opposed to being valid or just unfinished.
 pub fn has_mistake(line: Str, names: [Text]) -> Bool {
   _ = parse(line, names) catch _ {
-    // A number may need more digits before any unit fits it: a 0 after "2.", or the rest of an
-    // eighth such as 0.125 or 0.375, to make a whole number of bits out of bytes.
-    endings = ["", "0", "5", "25", "75"]
-    return endings.all(ending => complete("{line}{ending}", names).candidates.is_empty())
+    // A number may need more digits before any unit fits it.
+    if last_part(line) is :amount(amount, number, "") and line.ends_with(number) {
+      return not amount.unit_scales().any(scale => fixed_point.can_finish(number, scale))
+    }
+
+    return complete(line, names).candidates.is_empty()
   }
 
   false
+}
+
+// The part of a command that a line ends in, and as much of it as has been typed.
+type Part = word(Str) | amount(Amount, number: Str, unit: Str) | name(Str) | after_mistake
+
+fn last_part(line: Str) -> Part {
+  (word, after_word) = next_field(line.trim_start(), spaces)
+  if word == line.trim_start() and split(word).number.is_empty() { return :word(word) }
+
+  match word {
+    "burst" => last_part_of(after_word, [:size])
+    "check" => last_part_of(after_word, [:rate, :size])
+    else => last_part_of(line, [:rate])
+  }
+}
+
+// The text should be these amounts, and then a name.
+fn last_part_of(text: Str, amounts: [Amount]) -> Part {
+  var unread = text
+  for amount in amounts {
+    Fields { number, unit, rest } = split(unread)
+    if rest.is_empty() and unread.ends_with(unit) { return :amount(amount, number, unit) }
+    if not amount.accepts(number, unit) { return :after_mistake }
+    unread = rest
+  }
+
+  :name(unread)
+}
+
+type Amount = rate | size
+
+fn Amount.accepts(self, number: Str, unit: Str) -> Bool {
+  _ = (if self is :rate { rates.parse(number, unit) } else { sizes.parse(number, unit) }) catch _ {
+    return false
+  }
+
+  true
+}
+
+fn Amount.unit_symbols(self) -> List<Text> {
+  if self is :rate { rates.unit_symbols() } else { sizes.unit_symbols() }
+}
+
+fn Amount.unit_scales(self) -> List<Scale> {
+  if self is :rate { rates.unit_scales() } else { sizes.unit_scales() }
 }
 
 // The space after the number is optional.

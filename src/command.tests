@@ -91,13 +91,39 @@ expect completed("10 bps") == ["10 bps"]
 expect completed("10 bps ").size == loaded.size
 expect completed("10 bps up") == ["10 bps uplink", "10 bps upstairs"]
 expect completed("10 bps 10G c") == ["10 bps 10G core"]
+expect completed("") == ["burst", "check", "traces", "help", "quit"]
+expect completed("b") == ["burst"]
+expect completed(" ch") == [" check"]
+expect completed("burst 4 ").size == 8
+expect completed("burst 4M") == ["burst 4MB", "burst 4MiB"]
+expect completed("burst 0.3 M") == ["burst 0.3 MB"]
+expect completed("burst 4 b") == ["burst 4 bytes"]
+expect completed("burst 4 kB b") == ["burst 4 kB burst"]
+expect completed("check 10 Mbi") == ["check 10 Mbit/s"]
+expect completed("check 10 Mbit/s 4 K") == ["check 10 Mbit/s 4 KiB"]
+expect completed("check 10 Mbit/s 4 KiB upl") == ["check 10 Mbit/s 4 KiB uplink"]
+
+test "nothing completes where a number is due, or after a mistake" {
+  line =
+    each("burst ", "burst k", "check 1 bps ", "check 1 bps up", "check 1 B 4 k", "burst 4 KB up")
+  expect completed(line).is_empty()
+}
 
 test "a malformed rate has no completions" {
   expect completed(each("1.5 b", "1..5 M", "10 x", "10 x up")).is_empty()
 }
 
 test "no start of a valid line is flagged" {
-  line = each("2.5 Gbit/s 10G core", " 0.125B/s  uplink ", "traces", "1.000000000000125 TB/s")
+  line = each(
+    "2.5 Gbit/s 10G core",
+    " 0.125B/s  uplink ",
+    "traces",
+    "1.000000000000125 TB/s",
+    " burst  1.5KiB burst ",
+    "burst 0 bytes",
+    "check 0.125 B/s 2.50 kB 10G core",
+    "check 1Mbps 0B check",
+  )
   for end in 0..=line.size { expect not has_mistake(line[..end], loaded) }
 }
 
@@ -114,6 +140,45 @@ test "no start of any rate is flagged, in any unit" (rate: u64, bits: u32) {
   }
 }
 
+test "no start of any size is flagged, in any unit" (size: u64, small: u8) {
+  (unit, scale) = each(
+    ("B", 1),
+    ("kB", 1000),
+    ("GB", 10.pow(9)),
+    ("KiB", 1 << 10),
+    ("MiB", 1 << 20),
+    ("GiB", 1 << 30),
+  )
+  for bytes in [size, u64(small)] {
+    fraction = i128(bytes % u64(scale)) * (i128(10.pow(15)) * 10.pow(15) / scale)
+    line = "burst {bytes / u64(scale)}.{"{fraction}".pad_start(30, '0')} {unit}"
+    expect parse(line, loaded) == :ask(:rate_for(bytes), none)
+    for end in 0..=line.size { expect not has_mistake(line[..end], loaded) }
+  }
+}
+
+test "a mistake in a burst or a check is flagged at the byte that makes it" {
+  line = each(
+    "bux",
+    "bur ",
+    "burst4",
+    "burst x",
+    "burst .",
+    "burst 2. ",
+    "burst 4 KB",
+    "burst 4 kB/",
+    "burst 0.3 K",
+    "burst 0.0000000001",
+    "burst 18446744073709551616",
+    "burst 4 kB n",
+    "check u",
+    "check 4 kB ",
+    "check 1 bps u",
+    "check 1 bps 4 kb",
+  )
+  expect has_mistake(line, loaded) and not has_mistake(line[..line.size - 1], loaded)
+}
+
 test "a mistake is flagged as soon as it's typed" {
   expect has_mistake(
     each("x", "-", "1,", "2..", "2. ", "10 m", "1.5 b", "10 Mbit ", "10 bps x"),
@@ -121,8 +186,23 @@ test "a mistake is flagged as soon as it's typed" {
   )
 }
 
-test "every completion makes a valid command" (start: Size, rest: Text) {
-  starts = ["", "1", "0.5 ", "1 bps", "1 bps "]
+test "every completion makes a valid command, or lacks only a rate or a size" (
+  start: Size,
+  rest: Text,
+) {
+  starts = [
+    "", "1", "0.5 ", "1 bps", "1 bps ", "burst 0.5", "burst 1 B ", "check 1", "check 1 bps 2",
+    "check 1 bps 2 B ",
+  ]
   line = "{starts[start % starts.size]}{rest}"
-  for finished in completed(line) { expect complaint(finished) == "none" }
+  for finished in completed(line) {
+    missing = match finished.words().list() {
+      ["burst"] => " 1 B"
+      ["check"] => " 1 bps 1 B"
+      ["check", .., last] if last.ends_with("/s") or last.ends_with("bps") => " 1 B"
+      else => ""
+    }
+
+    expect complaint("{finished}{missing}") == "none"
+  }
 }

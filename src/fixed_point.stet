@@ -56,6 +56,29 @@ fn fraction_times(digits: [u8], scale: Scale) -> u64? {
   u64(carry)
 }
 
+// Whether `times` accepts some number that starts with `begun`. The scale has to divide a power of
+// ten, as every unit's does, or the digits that are needed might never end.
+pub fn can_finish(begun: Str, scale: Scale) -> Bool {
+  if begun.is_empty() { return true }
+
+  (whole, after_point) = begun.cut('.')
+  units = whole.to_u64() else return false
+  from_whole = units.checked_mul(scale) else return false
+
+  // These are the least and the most that a fraction with these first digits can add.
+  var least: i128 = 0, most = i128(scale) - 1
+  for digit in reverse (after_point else "").bytes {
+    invariant 0 <= least <= scale and 0 <= most < scale
+
+    if not digit.is_digit() { return false }
+    product = i128(digit - '0') * scale
+    least = (product + least + 9) / 10
+    most = (product + most) / 10
+  }
+
+  least <= most and from_whole + least <= u64.max_value()
+}
+
 // Writes `count` divided by ten to the `places` exactly, with no zeros at the end of its fraction.
 pub fn text(count: i128, places: u8) -> Text {
   proved require count >= 0

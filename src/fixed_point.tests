@@ -29,3 +29,28 @@ test "a product is whole just when plain arithmetic says so" (count: u32, scale:
     expect times(number, factor) fails :not_whole
   }
 }
+
+test "a number can be finished just when one that's accepted starts with it" {
+  scale = u64(each(1, 8, 1000, 1024))
+  accepted =
+    List.filled_by(Int(scale), count => decimal.text(count * (10.pow(10) / Int(scale)), 10))
+  for places in 1..=4 {
+    starts = Set.of(accepted.map(number => copy number[..places + 2]))
+    for digits in 0..10.pow(places) {
+      begun = decimal.text(digits, places)
+      expect can_finish(begun, scale) == starts.has(begun)
+    }
+  }
+}
+
+test can_finish {
+  "", 1                                => true
+  "2.", 1                              => true
+  ".", 1                               => false
+  "+2", 1                              => false
+  "2..", 1                             => false
+  "18446744073709551615", 1            => true
+  "18446744073709551616", 1            => false
+  "18446744073.7095516", 1_000_000_000 => true
+  "18446744073.7095517", 1_000_000_000 => false
+}

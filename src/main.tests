@@ -444,6 +444,16 @@ test "Tab completes a unit and a trace's name" with scenarios {
   })
 }
 
+test "burst and check complete, and can be recalled" with scenarios {
+  at_prompt(shell => {
+    press(shell, "bu\t 1 Ki\t v\t", "rate> burst 1 KiB voice")
+    press(shell, "\r", "voice with a burst of 1024 bytes needs a rate of 0 bit/s.")
+    press(shell, "ch\t 10 Mbi\t 5 by\t u\t", "rate> check 10 Mbit/s 5 bytes uplink")
+    press(shell, "\r", "uplink at 10 Mbit/s with a burst of 5 bytes drops 4 of 4 packets.")
+    press(shell, "{up}{left.repeat(13)}000\r", "5000 bytes passes every packet")
+  })
+}
+
 fn shows_red(shell: HostProcess) -> Bool {
   drawn = pane(shell)
   List.filled_by(24, row => drawn.row(row)).any(runs => runs.any(run => run.style.color is :red))
@@ -454,6 +464,15 @@ test "a mistake turns red before Enter is pressed" with scenarios {
     press(shell, "10 M", "rate> 10 M")
     expect not shows_red(shell)
     press(shell, "x", "rate> 10 Mx")
+    expect shows_red(shell)
+  })
+}
+
+test "an unfinished check isn't red, but a mistake in it is" with scenarios {
+  at_prompt(shell => {
+    press(shell, "check 10 Mbit/s 4 K", "rate> check 10 Mbit/s 4 K")
+    expect not shows_red(shell)
+    press(shell, "B", "4 KB")
     expect shows_red(shell)
   })
 }

@@ -34,6 +34,7 @@ pub table Problem | message: Str {
 }
 
 pub fn unit_symbols() -> List<Text> { Unit.all.map(unit => copy unit.symbol) }
+pub fn unit_scales() -> List<Scale> { Unit.all.map(unit => unit.scale()) }
 
 // `number` is digits with an optional point, and `symbol` is the unit.
 pub fn parse(number: Str, symbol: Str) -> u64 {

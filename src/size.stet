@@ -23,6 +23,9 @@ pub table Problem | message: Str {
   too_large       | "the size must be below 2^64 bytes"
 }
 
+pub fn unit_symbols() -> List<Text> { Unit.all.map(unit => copy unit.symbol) }
+pub fn unit_scales() -> List<Scale> { Unit.all.map(unit => unit.scale) }
+
 // `number` is digits with an optional point, and `symbol` is the unit.
 pub fn parse(number: Str, symbol: Str) -> u64 {
   // The size is exactly the number times its unit, and any that fits is accepted.
