@@ -300,7 +300,9 @@ test "a malformed burst or check is reported, and the rest are answered" with sc
 // output.
 type Arrivals = List<(u8, u8)> where 1 <= it.size <= 30  // each packet's gap, and its size less one
 type Choice = every_trace | first | second
-type Questions = List<(u32, Choice)> where it.size <= 5
+type Ask = rate(u32) | burst(Depth) | check(u32, Depth)
+type Depth = Int where 0 <= it <= 2000
+type Questions = List<(Ask, Choice)> where it.size <= 5
 
 // A plain policer, which gives each dropped packet's row, with single spaces.
 fn model_rows(arrivals: Arrivals, rate: Int, depth: Int) -> List<Text> {
@@ -321,11 +323,75 @@ fn model_rows(arrivals: Arrivals, rate: Int, depth: Int) -> List<Text> {
 }
 
 // Tries each depth in turn.
-fn model_answer(name: Str, arrivals: Arrivals, rate: Int) -> List<Text> {
+fn model_depth(arrivals: Arrivals, rate: Int) -> Int {
   var depth = 1
   while not model_rows(arrivals, rate, depth).is_empty() { depth += 1 }
+  depth
+}
 
+fn model_rate(name: Str, arrivals: Arrivals, rate: Int) -> List<Text> {
+  depth = model_depth(arrivals, rate)
   rows = model_rows(arrivals, rate, depth - 1)
+  answer = "{name} at {shown(rate)} needs a burst of {plural(depth, "byte")}."
+  second =
+    "A burst of {plural(depth - 1, "byte")} drops {rows.size} of {plural(arrivals.size, "packet")}:"
+  [answer, second, heading] + rows + if rows.size > 20 { [answer] } else { [] }
+}
+
+// Builds the highest rate that fails, a bit at a time. No trace here gains from more than 2^40.
+fn model_burst(name: Str, arrivals: Arrivals, depth: Int) -> List<Text> {
+  subject = "{name} with a burst of {plural(depth, "byte")}"
+  if model_rows(arrivals, 0, depth).is_empty() { return ["{subject} needs a rate of 0 bit/s."] }
+
+  least = model_depth(arrivals, 1 << 40)
+  if depth < least {
+    return ["{subject} drops packets at every rate. It needs at least {plural(least, "byte")}."]
+  }
+
+  var failing = 0
+  for bit in reverse 0..40 {
+    if not model_rows(arrivals, failing + (1 << bit), depth).is_empty() { failing += 1 << bit }
+  }
+
+  rows = model_rows(arrivals, failing, depth)
+  answer = "{subject} needs a rate of {shown(failing + 1)}."
+  second = "A rate of {shown(failing)} drops {rows.size} of {plural(arrivals.size, "packet")}:"
+  [answer, second, heading] + rows + if rows.size > 20 { [answer] } else { [] }
+}
+
+fn model_check(name: Str, arrivals: Arrivals, rate: Int, depth: Int) -> List<Text> {
+  subject = "{name} at {shown(rate)} with a burst of {plural(depth, "byte")}"
+  rows = model_rows(arrivals, rate, depth)
+  if rows.is_empty() {
+    spare = depth - model_depth(arrivals, rate)
+    return ["{subject} passes every packet, with {plural(spare, "byte")} to spare."]
+  }
+
+  var lost = 0, total = 0, marks = ""
+  for index, (_, size_less_one) in arrivals {
+    is_dropped = rows.any(row => row.starts_with("{index + 1} "))
+    total += Int(size_less_one) + 1
+    if is_dropped { lost += Int(size_less_one) + 1 }
+    marks.add(if is_dropped { "x" } else { " " })
+  }
+
+  longest = marks.words().map(run => run.size).max() else 0
+  answer: List<Text> = [
+    "{subject} drops {rows.size} of {plural(arrivals.size, "packet")}.",
+    "That's {lost} of {plural(total, "byte")}, and at most {plural(longest, "packet")} in a row.",
+  ]
+  answer + [heading] + rows + if rows.size > 20 { answer } else { [] }
+}
+
+fn model_answer(name: Str, arrivals: Arrivals, ask: Ask) -> List<Text> {
+  match ask {
+    :rate(rate) => model_rate(name, arrivals, rate)
+    :burst(depth) => model_burst(name, arrivals, depth)
+    :check(rate, depth) => model_check(name, arrivals, rate, depth)
+  }
+}
+
+fn shown(rate: Int) -> Text {
   (power, prefix) = match rate {
     0..=999 => (0, "")
     1000..=999_999 => (3, "k")
@@ -333,14 +399,7 @@ fn model_answer(name: Str, arrivals: Arrivals, rate: Int) -> List<Text> {
     else => (9, "G")
   }
 
-  shown_rate = "{decimal.text(rate, power).without_trailing_zeros()} {prefix}bit/s"
-  answer = "{name} at {shown_rate} needs a burst of {plural(depth, "byte")}."
-  lines: List<Text> = [
-    answer,
-    "A burst of {plural(depth - 1, "byte")} drops {rows.size} of {plural(arrivals.size, "packet")}:",
-    "packet time (us) size (bytes) shortfall (bytes)",
-  ]
-  lines + rows + if rows.size > 20 { [answer] } else { [] }
+  "{decimal.text(rate, power).without_trailing_zeros()} {prefix}bit/s"
 }
 
 fn plural(count: Int, noun: Str) -> Text {
@@ -363,16 +422,21 @@ test "a session agrees with a plain policer" (
   questions: Questions,
 ) with scenarios {
   var input = "", expected = List<Text>()
-  for (rate, choice) in questions {
+  for (ask, choice) in questions {
     name = match choice {
       :every_trace => ""
       :first => "wan2"
       :second => "wan"
     }
 
-    input.add("{rate} bps {name}\n")
-    if choice is not :second { expected.append(model_answer("wan2", first, rate)) }
-    if choice is not :first { expected.append(model_answer("wan", second, rate)) }
+    input.add(match ask {
+      :rate(rate) => "{rate} bps {name}\n"
+      :burst(depth) => "burst {depth} B {name}\n"
+      :check(rate, depth) => "check {rate} bps {depth} B {name}\n"
+    })
+
+    if choice is not :second { expected.append(model_answer("wan2", first, ask)) }
+    if choice is not :first { expected.append(model_answer("wan", second, ask)) }
   }
 
   (first_text, second_text) = (trace_text(first), trace_text(second))

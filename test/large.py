@@ -4,6 +4,7 @@
 import os
 import random
 import subprocess
+from collections import Counter
 from fractions import Fraction
 
 MICROBITS_PER_BYTE = 8_000_000
@@ -49,14 +50,37 @@ assert packets[-1][0] - packets[0][0] > 3 * DAY
 with open("link.csv", "w") as trace:
     trace.writelines(f"{time},{size}\n" for time, size in packets)
 
-for typed, rate in RATES.items():
+
+def answer(typed):
+    """Returns the lines that answer a command, and the rows of its table."""
     lines = subprocess.run(
         [os.environ["PROGRAM"], "link.csv"],
         input=typed, capture_output=True, text=True, check=True, timeout=60,
     ).stdout.splitlines()
-    depth = int(lines[0].split()[-2])
-    listed = [tuple(map(Fraction, line.split())) for line in lines[3:] if line.startswith(" ")]
+    return lines, [tuple(map(Fraction, line.split())) for line in lines[3:] if line.startswith(" ")]
+
+
+depths = {}
+for typed, rate in RATES.items():
+    lines, listed = answer(typed)
+    depth = depths[rate] = int(lines[0].split()[-2])
 
     assert not drops(packets, rate, depth), typed
     assert listed and listed == drops(packets, rate, depth - 1), typed
     assert lines[1] == f"A burst of {depth - 1} bytes drops {len(listed)} of {len(packets)} packets:"
+
+for depth in [depths[64_000], depths[10**12]]:
+    lines, listed = answer(f"burst {depth} B")
+    number, unit = lines[0].split()[-2:]
+    rate = int(Fraction(number) * 1000 ** "bkMGT".index(unit[0]))
+
+    assert not drops(packets, rate, depth), depth
+    assert listed and listed == drops(packets, rate - 1, depth), depth
+
+depth = depths[10**12] // 2
+lines, listed = answer(f"check 1 Tbit/s {depth} B")
+assert listed and listed == drops(packets, 10**12, depth)
+
+lost, total = sum(size for _, _, size, _ in listed), sum(size for _, size in packets)
+longest = max(Counter(row[0] - position for position, row in enumerate(listed)).values())
+assert lines[1] == f"That's {lost} of {total} bytes, and at most {longest} packets in a row."
