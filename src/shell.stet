@@ -1,13 +1,14 @@
 // The loop that reads commands and answers them.
 import io
 import screen_io
-import sockets
+import sockets { Signals }
 import system
 import terminal
 import extra/prompt
 import extra/term_ui as ui
 import extra/tui
 import ./command { Command }
+import ./pipeline { Canceled }
 import ./report
 import ./trace { Trace }
 
@@ -16,7 +17,7 @@ pub data Shell { traces: Map<Text, Trace> }
 
 // Answers commands until the input ends or one is `quit`, and returns the exit code.
 pub fn Shell.run(self) -> u8 {
-  if not Terminal.is_terminal(:input) { return @run_lines() }
+  if not Terminal.is_terminal(:input) { return pipeline.until_ctrl_c(() => @run_lines()) }
 
   @list_traces(line => Console.print(line))
   Console.print("Type a rate such as 10 Mbit/s, then a name for just one trace. Or type help.")
@@ -124,19 +125,38 @@ fn Shell.run_lines(self) -> u8 {
 
 type Next = carry_on | stop
 
-type Canceled {}
+const interrupted = "Interrupted, so this answer is incomplete."
 
 // A list can have millions of lines, so Ctrl-C stops it and keeps the session. But if nobody is
 // typing the commands, Ctrl-C ends the program, as it does any other in a pipeline.
 fn Shell.print_answer(self, typed: Command) -> Next {
-  if not Terminal.is_terminal(:input) { return @answer(typed, line => Console.print(line)) }
+  if not Terminal.is_terminal(:input) { return @print_piped_answer(typed) }
 
   sockets.receive_signals([:int], ctrl_c => {
     @answer(typed, line => print_and_check(line, ctrl_c)) catch Canceled(_) {
-      Console.print("\nInterrupted, so this answer is incomplete.")
+      Console.print("\n{interrupted}")
       Next.carry_on
     }
   })
+}
+
+fn Shell.print_piped_answer(self, typed: Command) -> Next {
+  var batch = pipeline.Batch.new()
+  {
+    next = @answer(typed, line => batch.print(line))
+    batch.finish()
+    next
+  } catch Canceled(_) {
+    // This comes first, so that the program still ends if nobody reads standard error.
+    Signals.exit_with_signal(:int)
+    warn_interrupted()
+    Next.stop
+  }
+}
+
+// A terminal has just echoed ^C, perhaps in the middle of a row.
+fn warn_interrupted() {
+  io.print_error(if Terminal.is_terminal(:error) { "\n{interrupted}" } else { interrupted })
 }
 
 // Even the last line is checked, since at Ctrl-C a terminal throws away what it hasn't shown yet.

@@ -18,6 +18,12 @@ mkfifo piped.txt
 echo traces | "$PROGRAM" piped.txt > out
 echo 'piped: 2 packets, 3,000 bytes over 100 us' | diff - out
 
+# An answer that can't be written is a failure.
+code=0
+echo '1 Mbit/s' | "$PROGRAM" link.txt > /dev/full 2> err || code=$?
+[ "$code" = 101 ]
+[ -s err ]
+
 # Input that can't be read isn't taken for its end.
 code=0
 "$PROGRAM" link.txt < . 2> err || code=$?

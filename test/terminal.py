@@ -63,6 +63,14 @@ def ctrl_c_stops_a_list_on_a_dumb_terminal():
     shell.quit()
 
 
+def ctrl_c_ends_piped_commands_with_a_notice():
+    shell = Session('echo "1 Gbit/s" > commands; exec "$PROGRAM" steady.txt < commands')
+    shell.press(b"", b"drops 500000 of 500000 packets")
+    rows = shell.press(b"\x03", b"\n" + INTERRUPTED)
+    assert rows.count(b"\n") < PACKETS
+    assert os.waitpid(shell.pid, 0)[1] == signal.SIGINT
+
+
 REPORT = (
     b"link at 1 Mbit/s needs a burst of 2988 bytes.\r\n"
     b"A burst of 2987 bytes drops 1 of 2 packets:\r\n"
@@ -101,6 +109,7 @@ with open("steady.txt", "w") as trace:
 signal.alarm(60)
 ctrl_c_stops_a_list_and_keeps_the_history()
 ctrl_c_stops_a_list_on_a_dumb_terminal()
+ctrl_c_ends_piped_commands_with_a_notice()
 the_prompt_stays_when_answers_go_to_a_file()
 for term in ["xterm", "dumb"]:
     for errors in ["", "2>&1", "2> errors"]:
