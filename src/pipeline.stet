@@ -9,7 +9,7 @@ pub data Canceled {}
 
 // Ctrl-C may also end the program that reads the answers, and its pipe can close first. This is how
 // long to wait for the signal then.
-pub const signal_delay = 100ms
+const signal_delay = 100ms
 
 // Runs the session, and cancels it at Ctrl-C. The program then ends by that signal.
 //
@@ -48,8 +48,8 @@ const batch_bytes = 4096
 
 const check_interval = 100ms
 
-// Gathers an answer's lines, since a write for each would be slow. `Console.print` can't be used:
-// it doesn't notice Ctrl-C while nobody reads, and it kills the program if the reader is gone.
+// Gathers an answer's lines, since a write for each would be slow. `Console.print` can't be used,
+// because it doesn't notice Ctrl-C while nobody reads.
 pub type Batch { pending: Text = "", checked_at: MonotonicTime }
 
 pub fn Batch.new() -> Batch { Batch { checked_at: Clock.monotonic() } }

@@ -134,6 +134,8 @@ fn Shell.print_answer(self, typed: Command) -> Next {
 
   sockets.receive_signals([:int], ctrl_c => {
     @answer(typed, line => print_and_check(line, ctrl_c)) catch Canceled(_) {
+      // Ctrl-C also ends a relay such as tee, and then nothing would show what's printed.
+      if is_output_relayed() { warn_interrupted() }
       Console.print("\n{interrupted}")
       Next.carry_on
     }

@@ -71,6 +71,16 @@ def ctrl_c_ends_piped_commands_with_a_notice():
     assert os.waitpid(shell.pid, 0)[1] == signal.SIGINT
 
 
+def the_notice_outlives_a_relay_that_ctrl_c_ends():
+    shell = Session('trap : INT; "$PROGRAM" steady.txt | cat')
+    shell.press(b"1 Gbit/s\r", b"drops 500000 of 500000 packets")
+    shell.press(b"\x03", INTERRUPTED)
+    shell.press(b"quit\r", b"quit")
+
+    # A pipeline's exit code is that of its last program.
+    assert os.waitstatus_to_exitcode(os.waitpid(shell.pid, 0)[1]) == 128 + signal.SIGINT
+
+
 REPORT = (
     b"link at 1 Mbit/s needs a burst of 2988 bytes.\r\n"
     b"A burst of 2987 bytes drops 1 of 2 packets:\r\n"
@@ -110,6 +120,7 @@ signal.alarm(60)
 ctrl_c_stops_a_list_and_keeps_the_history()
 ctrl_c_stops_a_list_on_a_dumb_terminal()
 ctrl_c_ends_piped_commands_with_a_notice()
+the_notice_outlives_a_relay_that_ctrl_c_ends()
 the_prompt_stays_when_answers_go_to_a_file()
 for term in ["xterm", "dumb"]:
     for errors in ["", "2>&1", "2> errors"]:
