@@ -83,7 +83,8 @@ pub fn rate_for(trace: Trace, depth: u64) -> RateNeeded {
   :at_least(rate, if rate == 0 { [] } else { police(trace, rate - 1, depth).drops })
 }
 
-// A higher rate never needs a deeper bucket, so this halves the range of rates, in 64 passes.
+// A higher rate never needs a deeper bucket, so this is a binary search. It first climbs from 0, a
+// hundredfold at a time, because a rate that's far too low usually fails within a few packets.
 fn smallest_rate(trace: Trace, depth: u64) -> u64 {
   require not trace.packets.is_empty()
   proved require passes(trace.packets, u64.max_value(), depth)
@@ -95,11 +96,29 @@ fn smallest_rate(trace: Trace, depth: u64) -> u64 {
     invariant low <= high and passes(trace.packets, high, depth)
     invariant low == 0 or not passes(trace.packets, low - 1, depth)
 
-    middle = low + (high - low) / 2
-    if smallest_depth(trace, middle) <= depth { high = middle } else { low = middle + 1 }
+    guess = low + u64(min(i128(low) * 100, (high - low) / 2))
+    if drops_nothing(trace, guess, depth) { high = guess } else { low = guess + 1 }
   }
 
   high
+}
+
+fn drops_nothing(trace: Trace, rate: u64, depth: u64) -> Bool {
+  claim result == passes(trace.packets, rate, depth)
+
+  capacity = microbits(depth)
+  var spent = u128.zero
+  for index in 0..trace.packets.size {
+    invariant spent.value() <= capacity.value()
+    invariant capacity.value() - spent.value()
+      == tokens_after(trace.packets, rate, depth, index - 1)
+    invariant every i in 0..index { shortfall_at(trace.packets, rate, depth, i) <= 0 }
+
+    spent = plus_bytes(after_refill(spent, trace, rate, index), trace.packets[index].size)
+    if capacity < spent { return false }
+  }
+
+  true
 }
 
 // `longest_run` is the most packets that are dropped in a row.
