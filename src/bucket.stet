@@ -77,9 +77,21 @@ pub fn rate_for(trace: Trace, depth: u64) -> RateNeeded {
   }
 
   least_depth = smallest_depth(trace, u64.max_value())
+  proof peak_decides_every_depth(trace.packets, u64.max_value(), least_depth)
+  prove every smaller in 0..least_depth {
+    every rate: u64 { not passes(trace.packets, rate, smaller) }
+  } by {
+    more_still_passes(trace, rate, smaller, u64.max_value(), smaller)
+  }
+
   if depth < least_depth { return :no_rate(least_depth) }
 
+  proof passes_from_the_peak(trace, u64.max_value(), least_depth, depth)
   rate = smallest_rate(trace, depth)
+  prove every lower in 0..rate { not passes(trace.packets, lower, depth) } by {
+    more_still_passes(trace, lower, depth, rate - 1, depth)
+  }
+
   :at_least(rate, if rate == 0 { [] } else { police(trace, rate - 1, depth).drops })
 }
 
@@ -140,6 +152,7 @@ pub fn check(trace: Trace, rate: u64, depth: u64) -> Verdict {
   }
 
   needed = smallest_depth(trace, rate)
+  proof passes_from_the_peak(trace, rate, needed, depth)
   if needed <= depth { :passes(depth - needed) } else { :loses(police(trace, rate, depth)) }
 }
 
@@ -161,7 +174,7 @@ pub spec fn lists_the_drops(
   (every k in 1..drops.size { drops[k - 1].index < drops[k].index })
     and (every drop in drops {
       drop.index < count
-        and 0 < drop.shortfall.value()
+        and 0 < drop.shortfall.value() <= microbits_in(u64.max_value())
         and drop.shortfall.value() == shortfall_at(packets, rate, depth, drop.index)
     })
     and (every i in 0..count {

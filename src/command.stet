@@ -3,16 +3,11 @@ part proofs/command
 
 import ./fixed_point { Scale }
 import ./notation { after_question, after_rate, after_size, asks_for }
+import ./question { Question }
 import ./rate as rates
 import ./size as sizes
 
 pub type Keyword = traces | help | quit
-
-// Rates are in bits per second, and depths in bytes.
-pub type Question =
-  | depth_at(rate: u64)           // RATE
-  | rate_for(depth: u64)          // burst SIZE
-  | check(rate: u64, depth: u64)  // check RATE SIZE
 
 // A question with no name is for every trace.
 pub type Command = blank | keyword(Keyword) | ask(Question, name: Text?)

@@ -33,9 +33,13 @@ pub fn times(number: Str, scale: Scale) -> u64 {
   }
 
   (whole, after_point) = number.cut('.')
+  fraction = after_point else ""
+  proof has_two_parts(number, whole, fraction, scale)
+
   units = whole.to_u64() else fail Misfit.too_large
   from_whole = units.checked_mul(scale) else fail Misfit.too_large
-  from_fraction = fraction_times(after_point else "", scale) else fail Misfit.not_whole
+  from_fraction = fraction_times(fraction, scale) else fail Misfit.not_whole
+  proof parts_add_up(number, whole, fraction, scale, from_fraction)
   from_whole.checked_add(from_fraction) else fail Misfit.too_large
 }
 
@@ -43,12 +47,27 @@ pub fn times(number: Str, scale: Scale) -> u64 {
 // It's long multiplication, from the last digit, so that any number of places fits.
 fn fraction_times(digits: [u8], scale: Scale) -> u64? {
   proved require every digit in digits { '0' <= digit <= '9' }
+  claim if result is some(count) {
+    is_product(digits, scale, count, 0)
+  } else {
+    not is_ever_whole(digits, scale)
+  }
 
   var carry: i128 = 0
-  for digit in reverse digits {
+  for at, digit in reverse digits {
     invariant 0 <= carry < scale
+    invariant every count: u64 {
+      is_product(digits, scale, count, 0) == is_product(digits[..at], scale, count, carry)
+    }
 
     product = i128(digit - '0') * scale + carry
+    prove every count: u64 {
+      is_product(digits[..at + 1], scale, count, carry)
+        == (product % 10 == 0 and is_product(digits[..at], scale, count, product / 10))
+    } by {
+      last_digit_carries(digits[..at + 1], scale, count, carry)
+    }
+
     if product % 10 != 0 { return none }
     carry = product / 10
   }

@@ -1,6 +1,6 @@
 // What numbers, rates and sizes mean as people write them, for the claims about reading and
 // printing them. None of this is built, and its arithmetic is exact.
-import ./command { Question }
+import ./question { Question }
 
 pub spec fn are_digits(text: [u8]) -> Bool {
   text.size > 0 and every byte in text { '0' <= byte <= '9' }

@@ -5,10 +5,10 @@ part proofs/report
 
 import u128 { U128 }
 import ./bucket { Drop }
-import ./command { Question }
 import ./fixed_point
 import ./notation { spells }
 import ./policer { microbits_in }
+import ./question { Question }
 import ./rate as rates
 import ./report_format { counted, is_check_line, is_depth_line, is_rate_line, is_row }
 import ./trace { Trace }
@@ -150,6 +150,10 @@ fn write_check<E>(name: Str, trace: Trace, rate: u64, depth: u64, print: fn(Str)
 }
 
 fn write_table<E>(trace: Trace, drops: [Drop], print: fn(Str) fails E) {
+  proved require every drop in drops {
+    drop.index < trace.packets.size and drop.shortfall.value() <= microbits_in(u64.max_value())
+  }
+
   widths = column_widths(trace, drops)
   emit(aligned(headings, widths, "shortfall (bytes)"), print)
   for drop in drops { emit(row(trace, drop, widths), print) }

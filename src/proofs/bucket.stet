@@ -1,4 +1,4 @@
-// Why the peak backlog is the smallest depth that passes.
+// Why the peak backlog is the smallest depth that passes, and why a higher rate never does harm.
 part of bucket
 
 // How far below full a bucket is just after packet i, if it has dropped nothing.
@@ -67,4 +67,38 @@ proof fn peak_decides_every_depth(packets: [Packet], rate: Int, depth: Int) {
   } by {
     backlog_covers_stretch(packets, rate, first, last)
   }
+}
+
+proof fn backlog_falls_with_rate(trace: Trace, low: Int, high: Int, i: Int) {
+  require low <= high and 0 <= i < trace.packets.size
+  claim backlog(trace.packets, high, i) <= backlog(trace.packets, low, i)
+
+  if i > 0 {
+    backlog_falls_with_rate(trace, low, high, i - 1)
+    mul_monotonic(low, high, trace.packets[i].time - trace.packets[i - 1].time)
+  }
+}
+
+// A policer that passes a trace still does with a higher rate or a larger depth.
+proof fn more_still_passes(trace: Trace, rate: Int, depth: Int, higher: Int, deeper: Int) {
+  require rate <= higher and depth <= deeper
+  claim if passes(trace.packets, rate, depth) { passes(trace.packets, higher, deeper) }
+
+  if passes(trace.packets, rate, depth) {
+    prove every i in 0..trace.packets.size {
+      shortfall_at(trace.packets, higher, deeper, i) <= 0
+    } by {
+      shortfall_is_excess(trace.packets, rate, depth, i)
+      shortfall_is_excess(trace.packets, higher, deeper, i)
+      backlog_falls_with_rate(trace, rate, higher, i)
+    }
+  }
+}
+
+proof fn passes_from_the_peak(trace: Trace, rate: Int, least: Int, depth: Int) {
+  require holds_the_peak(trace.packets, rate, least) and depth >= 0
+  claim passes(trace.packets, rate, depth) == (least <= depth)
+
+  peak_decides_every_depth(trace.packets, rate, least)
+  if least <= depth { more_still_passes(trace, rate, least, rate, depth) }
 }
