@@ -156,6 +156,20 @@ pub fn check(trace: Trace, rate: u64, depth: u64) -> Verdict {
   if needed <= depth { :passes(depth - needed) } else { :loses(police(trace, rate, depth)) }
 }
 
+// The three answers never contradict each other about whether a policer passes a trace.
+pub proof fn answers_agree(trace: Trace, rate: u64, depth: u64) {
+  require not trace.packets.is_empty()
+  claim (check(trace, rate, depth) is :passes(_)) == (size_for(trace, rate).depth <= depth)
+  claim (check(trace, rate, depth) is :passes(_))
+    == (rate_for(trace, depth) is :at_least(least, _) and least <= rate)
+
+  needed = size_for(trace, rate).depth
+  if needed <= depth { more_still_passes(trace, rate, needed, rate, depth) }
+  if rate_for(trace, depth) is :at_least(least, _) and least <= rate {
+    more_still_passes(trace, least, depth, rate, depth)
+  }
+}
+
 spec fn are_the_losses(losses: Losses, packets: [Packet], rate: Int, depth: Int) -> Bool {
   lists_the_drops(losses.drops, packets, rate, depth, packets.size)
     and losses.bytes == bytes_dropped(packets, rate, depth, packets.size)
