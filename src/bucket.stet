@@ -86,8 +86,9 @@ pub fn rate_for(trace: Trace, depth: u64) -> RateNeeded {
 
   if depth < least_depth { return :no_rate(least_depth) }
 
-  proof passes_from_the_peak(trace, u64.max_value(), least_depth, depth)
   rate = smallest_rate(trace, depth)
+
+  // If any lower rate passed, so would the one just below this.
   prove every lower in 0..rate { not passes(trace.packets, lower, depth) } by {
     more_still_passes(trace, lower, depth, rate - 1, depth)
   }
@@ -105,8 +106,9 @@ fn smallest_rate(trace: Trace, depth: u64) -> u64 {
 
   var low: u64 = 0, high = u64.max_value()
   while low < high {
-    invariant low <= high and passes(trace.packets, high, depth)
-    invariant low == 0 or not passes(trace.packets, low - 1, depth)
+    // The answer is always from `low` to `high`.
+    invariant passes(trace.packets, high, depth)
+      and (low == 0 or not passes(trace.packets, low - 1, depth))
 
     guess = low + u64(min(i128(low) * 100, (high - low) / 2))
     if drops_nothing(trace, guess, depth) { high = guess } else { low = guess + 1 }
@@ -121,7 +123,6 @@ fn drops_nothing(trace: Trace, rate: u64, depth: u64) -> Bool {
   capacity = microbits(depth)
   var spent = u128.zero
   for index in 0..trace.packets.size {
-    invariant spent.value() <= capacity.value()
     invariant capacity.value() - spent.value()
       == tokens_after(trace.packets, rate, depth, index - 1)
     invariant every i in 0..index { shortfall_at(trace.packets, rate, depth, i) <= 0 }

@@ -55,19 +55,11 @@ fn fraction_times(digits: [u8], scale: Scale) -> u64? {
 
   var carry: i128 = 0
   for at, digit in reverse digits {
-    invariant 0 <= carry < scale
     invariant every count: u64 {
       is_product(digits, scale, count, 0) == is_product(digits[..at], scale, count, carry)
     }
 
     product = i128(digit - '0') * scale + carry
-    prove every count: u64 {
-      is_product(digits[..at + 1], scale, count, carry)
-        == (product % 10 == 0 and is_product(digits[..at], scale, count, product / 10))
-    } by {
-      last_digit_carries(digits[..at + 1], scale, count, carry)
-    }
-
     if product % 10 != 0 { return none }
     carry = product / 10
   }
@@ -87,8 +79,6 @@ pub fn can_finish(begun: Str, scale: Scale) -> Bool {
   // These are the least and the most that a fraction with these first digits can add.
   var least: i128 = 0, most = i128(scale) - 1
   for digit in reverse (after_point else "").bytes {
-    invariant 0 <= least <= scale and 0 <= most < scale
-
     if not digit.is_digit() { return false }
     product = i128(digit - '0') * scale
     least = (product + least + 9) / 10

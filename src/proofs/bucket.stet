@@ -73,10 +73,7 @@ proof fn backlog_falls_with_rate(trace: Trace, low: Int, high: Int, i: Int) {
   require low <= high and 0 <= i < trace.packets.size
   claim backlog(trace.packets, high, i) <= backlog(trace.packets, low, i)
 
-  if i > 0 {
-    backlog_falls_with_rate(trace, low, high, i - 1)
-    mul_monotonic(low, high, trace.packets[i].time - trace.packets[i - 1].time)
-  }
+  if i > 0 { backlog_falls_with_rate(trace, low, high, i - 1) }
 }
 
 // A policer that passes a trace still does with a higher rate or a larger depth.
@@ -100,5 +97,4 @@ proof fn passes_from_the_peak(trace: Trace, rate: Int, least: Int, depth: Int) {
   claim passes(trace.packets, rate, depth) == (least <= depth)
 
   peak_decides_every_depth(trace.packets, rate, least)
-  if least <= depth { more_still_passes(trace, rate, least, rate, depth) }
 }

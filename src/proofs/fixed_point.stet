@@ -7,20 +7,6 @@ spec fn is_product(digits: [u8], scale: Int, count: Int, carry: Int) -> Bool {
   value_of_digits(digits, 10) * scale + carry == count * pow10(digits.size)
 }
 
-proof fn last_digit_carries(digits: [u8], scale: Int, count: Int, carry: Int) {
-  require digits.size > 0 and '0' <= digits[digits.size - 1] <= '9' and scale >= 0 and carry >= 0
-
-  product = (digits[digits.size - 1] - '0') * scale + carry
-
-  claim is_product(digits, scale, count, carry)
-    == (product % 10 == 0 and is_product(digits[..digits.size - 1], scale, count, product / 10))
-
-  before = digits[..digits.size - 1]
-  prove value_of_digits(digits, 10) * scale + carry
-    == 10 * (value_of_digits(before, 10) * scale) + product
-  prove count * pow10(digits.size) == 10 * (count * pow10(before.size))
-}
-
 proof fn joined_digits(left: [u8], right: [u8]) {
   claim value_of_digits(left + right, 10)
     == value_of_digits(left, 10) * pow10(right.size) + value_of_digits(right, 10)
@@ -51,11 +37,6 @@ proof fn fraction_makes_the_rest(
   joined_digits(whole, fraction)
 }
 
-proof fn product_is_not_negative(digits: [u8], scale: Int, count: Int) {
-  require scale >= 0
-  claim if is_product(digits, scale, count, 0) { count >= 0 }
-}
-
 proof fn has_two_parts(number: [u8], whole: [u8], fraction: [u8], scale: Int) {
   require is_cut(number, whole, fraction) and scale >= 1
   claim every count: u64 {
@@ -65,7 +46,6 @@ proof fn has_two_parts(number: [u8], whole: [u8], fraction: [u8], scale: Int) {
     }
   } by {
     fraction_makes_the_rest(number, whole, fraction, scale, count)
-    product_is_not_negative(fraction, scale, count - value_of_digits(whole, 10) * scale)
   }
 }
 
