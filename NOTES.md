@@ -28,6 +28,8 @@ None.
 - If the rate that `burst` finds is 0 bit/s, it lists no drops. If no rate below 2^64 passes, it only gives the smallest burst that passes at some such rate.
 - Every drop is listed, however many there are. After more than 20, the answer is repeated: its first line, or for `check` its first two. Drops don't change the exit code.
 - A count of one is singular, and no line of `help` is over 80 columns. A trace may be named `burst` or `check`.
-- If the commands are typed, Ctrl-C stops an answer and the session goes on. If they come from a pipe or a file, it ends the program as a failure, and the line that says that an answer is incomplete goes to standard error.
+- If the commands are typed, Ctrl-C stops an answer and the session goes on. If they come from a pipe or a file, it ends the program as a failure, and the line that says that an answer is incomplete goes to standard error. A program that was started with Ctrl-C ignored, as a script's background job is, goes on ignoring it with piped commands.
+- If typed commands are answered into a pipe, that line goes to standard error too, since Ctrl-C also ends a program such as `tee`.
+- If the answer to a piped command can't be written, the program says why and exits at once with 101. If its reader has left, as `head` does, it ends quietly.
 - History lasts for one session. Nothing is written to disk.
 - There's no prompt if the commands come from a pipe, the terminal is dumb, or the answers go to neither a terminal nor a file, as with `| tee log`. Then a malformed line is reported with its number, the later lines are still answered, and the exit code is 1.

@@ -2,6 +2,7 @@
 
 Sizes a token-bucket policer. Load some arrival traces and type a rate, and it gives the smallest
 burst (bucket depth) that passes every packet, and lists the packets that one byte less would drop.
+If the burst is fixed, it gives the smallest rate, or shows what a given policer would drop.
 
 Build it with `stet build`, and name one or more traces:
 
@@ -14,6 +15,13 @@ Build it with `stet build`, and name one or more traces:
     A burst of 4243 bytes drops 1 of 7 packets:
       packet  time (us)  size (bytes)  shortfall (bytes)
            3        205          1500  0.75
+    rate> burst 4 kB uplink
+    uplink with a burst of 4000 bytes needs a rate of 19.512196 Mbit/s.
+    A rate of 19.512195 Mbit/s drops 1 of 7 packets:
+      packet  time (us)  size (bytes)  shortfall (bytes)
+           3        205          1500  0.000003125
+    rate> check 10 Mbit/s 5 KiB uplink
+    uplink at 10 Mbit/s with a burst of 5120 bytes passes every packet, with 876 bytes to spare.
 
 - **A trace** has a line for each packet, in time order: its time in whole microseconds and its size
   in bytes, with spaces or a comma between them. `#` starts a comment. The last line needs no line
@@ -21,26 +29,39 @@ Build it with `stet build`, and name one or more traces:
   cut to `100 15` is a 15-byte packet, and the burst can come out too small with no warning.
 - **A rate** is a number and a unit, such as `2.5 Gbit/s`, `100Mbps` or `1.25 MB/s`. The units are
   `bit/s`, `bps` and `B/s` (bytes), each with an optional `k`, `M`, `G` or `T` (powers of 1000).
-  With no name after it, it's answered for every trace.
-- **At the prompt,** Tab completes a unit or a name, and Up and Ctrl-R recall earlier lines. A
-  mistake turns red as you type it, and Enter is refused until the line is valid. Ctrl-C discards
-  the line or stops a long list. The other commands are `traces`, `help` and `quit`.
-- **From a pipe,** it reads the same commands:
+- **A size** is a number and a unit too, such as `4 kB` or `1.5KiB`. The units are `B` or `bytes`,
+  `kB`, `MB` and `GB` (powers of 1000), and `KiB`, `MiB` and `GiB` (powers of 1024).
+- **`burst SIZE`** finds the smallest rate at which that burst passes, and lists what one bit per
+  second less would drop. If no rate passes, it says how large the burst has to be.
+- **`check RATE SIZE`** runs that policer. It says how many bytes the burst could shrink by, or else
+  lists the drops, with their total bytes and the most in a row.
+- **A name** may follow a rate or either command. With none, every trace is answered.
+- **At the prompt,** Tab completes a command, a unit or a name, and Up and Ctrl-R recall earlier
+  lines. A mistake turns red as you type it, and Enter is refused until the line is valid. Ctrl-C
+  discards the line or stops a long list. The other commands are `traces`, `help` and `quit`.
+- **From a pipe,** it reads the same commands. Ctrl-C ends the program, and if that cuts an answer
+  short, a line on standard error says so.
 
       echo '80 kbit/s' | tmp/main traces/voice.txt
 
 - **To a pipe,** as with `| tee log`, it reads plain lines, with no prompt, history or completion.
 
 ## What's proved
-**The calculation.** These hold for every loaded trace and every rate, against the policer that
+**The calculation.** These hold for every loaded trace, rate and size, against the policer that
 src/policer.stet defines. Its bucket starts full, and a dropped packet takes no tokens.
 
-- The depth passes the whole trace, and every smaller depth drops a packet.
+- The depth for a rate passes the whole trace, and every smaller depth drops a packet.
 - The depth is never below the largest packet, and no stretch of the trace has more bytes than the
   rate earns in that time plus the depth.
 - The drops that are found are exactly those at one byte less, in order, each with its exact
   shortfall. There's at least one, and none is short by more than a byte.
-- That calculation never rounds or overflows, can't panic, and always finishes.
+- The rate that `burst` finds passes the whole trace, and every lower rate drops a packet. The drops
+  are exactly those at one bit per second less. It only finds no rate if none below 2^64 passes, and
+  then it gives the smallest burst that passes at one.
+- `check` passes a trace just when the policer does, and the burst less its spare bytes is the depth
+  for that rate. Otherwise its drops, their bytes and the most in a row are exactly the policer's.
+- A rate, `burst` and `check` never disagree about whether a policer passes a trace.
+- These calculations never round or overflow, can't panic, and always finish.
 
 **Reading traces,** against the format that src/trace_format.stet defines.
 
@@ -50,18 +71,19 @@ src/policer.stet defines. Its bucket starts full, and a dropped packet takes no 
 - Every file that's named has a trace of its own, and no two traces have the same name. Files with
   different paths are never refused for their names. How a name is made from a path is only tested.
 
-**Reading rates,** against the numbers and units that src/notation.stet defines.
+**Reading commands,** against the numbers and units that src/notation.stet defines.
 
-- An accepted rate is exactly its number times its unit, and nothing on its line is ignored.
-- A line is accepted if its rate is a whole number of bits per second below 2^64, and it has either
-  no name or a loaded one. Any other line is refused, unless it's blank, `traces`, `help` or `quit`.
+- An accepted rate or size is exactly its number times its unit, and nothing on its line is ignored.
+- A rate, `burst` or `check` is accepted if its amounts are whole numbers of bits per second and of
+  bytes, below 2^64, and it has either no name or a loaded one. Any other line is refused, unless
+  it's blank, `traces`, `help` or `quit`.
 - The command that's answered is the one on the line that was just read, and no valid line is passed
-  over for the next. A rate gets one report for the trace with exactly that name, or for each trace
-  if there's no name, and for no other.
+  over for the next. A rate, `burst` or `check` gets one report for the trace with exactly that
+  name, or for each trace if there's no name, and for no other.
 
 **The report,** against the lines that src/report_format.stet defines.
 
-- Its lines give the trace's name, the exact rate, the depth that was found and the number of drops.
+- Its lines give the trace's name, and exactly the rate, burst and counts that were typed or found.
   Then there's a row for each drop, in order, with its packet's number, time and size and its exact
   shortfall. None is left out unless the report is stopped.
 - The proof ends where a line is handed over to be printed.
@@ -69,14 +91,15 @@ src/policer.stet defines. Its bucket starts full, and a dropped packet takes no 
 ## What's only tested
 - Getting a command's line from the terminal or a pipe, and putting a report's lines on the screen.
 - That a session goes on until `quit` or the end of its input.
-- The prompt: history, completion, marking a mistake, refusing Enter, and Ctrl-C.
+- The prompt: history, completion, marking a mistake and refusing Enter.
+- Ctrl-C, and the line that says that an answer is incomplete.
 - The columns' headings and widths, the choice of unit for a printed rate, the order of the reports,
-  and repeating the depth after a long list.
+  and repeating the answer after a long list.
 - The commands `traces`, `help` and `quit`, and errors' wording, line numbers and exit codes.
 
 Two tests check the program from its files to its output, each against a separate policer. One runs
 generated sessions, and the other a million packets over more than three days, at rates up to a
-terabit per second.
+terabit per second. A third asks `burst` and `check` about five million packets, with a time limit.
 
 ## What's checked at run time
 A trace's order and the ranges of its numbers are checked as it's loaded. Three things that only a
