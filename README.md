@@ -99,7 +99,7 @@ src/policer.stet defines. Its bucket starts full, and a dropped packet takes no 
 
 Two tests check the program from its files to its output, each against a separate policer. One runs
 generated sessions, and the other a million packets over more than three days, at rates up to a
-terabit per second. A third asks `burst` and `check` about five million packets, with a time limit.
+terabit per second. A third runs `burst` and `check` on five million packets, with a time limit.
 
 ## What's checked at run time
 A trace's order and the ranges of its numbers are checked as it's loaded. Three things that only a

@@ -14,8 +14,8 @@ LONG_ANSWERS = [b"1 Gbit/s\n", b"burst 1500 B\n", b"check 1 Gbit/s 1 kB\n"]
 def start(commands, script='exec "$PROGRAM" steady.txt'):
     """Returns once the first line is printed. Nothing reads the rest, so a long answer stalls."""
     job = subprocess.Popen(
-        ["sh", "-c", script], stdin=PIPE, stdout=PIPE, stderr=PIPE, bufsize=0, start_new_session=True,
-        preexec_fn=lambda: signal.signal(signal.SIGINT, signal.SIG_DFL),
+        ["sh", "-c", script], stdin=PIPE, stdout=PIPE, stderr=PIPE, bufsize=0,
+        start_new_session=True, preexec_fn=lambda: signal.signal(signal.SIGINT, signal.SIG_DFL),
     )
     job.stdin.write(commands)
     assert job.stdout.readline().startswith(b"steady")

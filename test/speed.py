@@ -1,5 +1,5 @@
 #!/usr/bin/env python3
-# The built program, $PROGRAM, answers for five million packets in seconds, even if it lists them all.
+# The built program, $PROGRAM, answers for five million packets in seconds, even if it lists all.
 import subprocess
 
 with open("huge.csv", "w") as trace:
