@@ -1,7 +1,7 @@
 # Notes
 
 ## Open questions
-None.
+1. Should a first line that looks like a mistyped packet, such as `0,15OO`, `0.5,1500` or `0,0`, be passed over as a heading? The ticket's words would allow it, but the packet would be lost and the burst could come out too small, against rule 6. So it's still refused. The price is that a heading such as `time,1` or `1st,2nd` still needs a `#`. A first packet that's damaged until it reads like names, such as `O,15OO` or `t=0,len=1500`, can't be told from a heading.
 
 ## Rules that must always hold
 1. A bucket of the reported depth passes every packet of my trace.
@@ -9,19 +9,23 @@ None.
 3. The packets listed are exactly those dropped at one byte less, each with its own time and shortfall.
 4. The depth is never below my largest packet.
 5. Tokens are counted exactly. Nothing is rounded and nothing overflows, even at a terabit per second over days.
-6. A rate, a size or a trace is read as I wrote it, or it's refused. It's never guessed at, rounded or partly skipped.
+6. A rate, a size or a trace is read as I wrote it, or it's refused. It's never guessed at, rounded or partly skipped. So a mistyped first packet isn't taken for a heading.
 7. Each file that I name has a trace of its own, and a command is answered for just the traces that I ask for.
 8. The rate that `burst` reports passes my whole trace with my burst, and one bit per second less fails it. It says that no rate passes only when none does.
 9. `burst` and `check` list and count exactly the packets that the policer drops, and never contradict each other or the answer to a plain rate.
 10. When Ctrl-C cuts an answer short, a line says that it's incomplete.
+11. A trace with a heading gets the same answers as that trace without it.
+12. A line that's a packet is never taken for a heading, so a trace with no heading keeps all its packets.
 
 ## Other rules
 - The bucket is full when a trace starts, and a dropped packet takes no tokens. So one drop can let the packets after it through.
 - A trace with a time that's earlier than the one before it is refused, with the line's number.
-- Traces are named on the command line, and loaded once, at the start. If one can't be read, changes while it's read, has a bad line or has no packets, the program says which and exits with 2. A CSV heading is a bad line unless it starts with `#`.
+- Traces are named on the command line, and loaded once, at the start. If one can't be read, changes while it's read, has a bad line or has no packets, the program says which and exits with 2.
+- Each file may have one heading, on its first line that isn't blank or a comment. It's passed over with no message, and counts in an error's line number. It needn't be UTF-8, and a `#` starts a comment there too.
+- That line is a heading if it has no digit. If it has one, it's cut into columns at its commas, or at its first space if there are none. It's then a bad line, and not a heading, if a column is a number (it has a digit and no letter), if its first two words are numbers, or if no column is a name. A name has a letter before any digit, as in `t0`, or two words with letters, as in `1st_seen`. Letters and digits may be of any language.
 - A trace's lines end with LF or CR LF. A line with a CR in the middle is a bad one, since a comment could otherwise hide the packets after it.
 - A trace's name is its file's name without the folder or extension, or `unnamed` if that's only spaces. If two would be the same, all the traces go by their paths as given, and if two of those would look the same, each gets its number too, as in `2:link.csv`. Giving the same path twice is refused.
-- A packet has at least one byte. Packets that share a time arrive in the file's order. In a list, packets are numbered from 1, not counting comments or blank lines.
+- A packet has at least one byte. Packets that share a time arrive in the file's order. In a list, packets are numbered from 1, not counting a heading, comments or blank lines.
 - Times, rates in bits per second, and a trace's total bytes must each be below 2^64.
 - A rate needs a unit, and its case matters, since `Mbps` and `MB/s` differ eightfold. It must come to a whole number of bits per second. Zero is allowed, and needs a burst of the whole trace.
 - A size needs a unit too, and its case matters. It must come to a whole number of bytes below 2^64. Zero is allowed.
