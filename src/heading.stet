@@ -1,0 +1,66 @@
+// Tells a line that names a trace's columns from a packet, even one that's mistyped.
+must not panic
+
+import unicode
+
+const letters = ascii_set_where(c => c is 'a'..='z' | 'A'..='Z')
+const digits = ascii_set("0123456789")
+const letters_and_digits = ascii_set_where(c => c is 'a'..='z' | 'A'..='Z' | '0'..='9')
+const blanks = ascii_set(" \t")
+const separators = ascii_set(" \t,")
+
+// Whether the text may be passed over as a heading. It has no comment, and no spaces around it.
+//
+// It isn't enough that it's not a packet: passing over "0,15OO" would lose one without a word.
+pub fn is_heading(content: [u8]) -> Bool {
+  text = in_ascii(content)
+  if not has_digit(text) { return true }
+
+  columns = columns_of(text)
+  columns.any(is_name) and not columns.any(is_number) and not starts_with_two_numbers(text)
+}
+
+// Writes another language's letters as "a" and its digits as "0", and its other signs as "?".
+fn in_ascii(content: [u8]) -> List<u8> {
+  if content.is_ascii() { return copy content }
+
+  content.utf8_lossy().char_list().map(c => {
+    if Int(c) < 128 {
+      u8(Int(c))
+    } else if unicode.is_letter(c) {
+      'a'
+    } else if unicode.is_digit(c) {
+      '0'
+    } else {
+      '?'
+    }
+  })
+}
+
+// A name may have spaces, as "Port 7 arrivals" does, so only the first is sure to end a column.
+fn columns_of(text: [u8]) -> List<[u8]> {
+  if text.has(',') { return text.split_where(byte => byte == ',') }
+
+  end = text.find_in_or_end(blanks)
+  [text[..end], text[end..]]
+}
+
+// "t0" and "1st_seen" are names, but "1500 bytes" and "0x5dc" aren't.
+fn is_name(column: [u8]) -> Bool {
+  start = column.find_in(letters_and_digits) else return false
+  letters.has(column[start])
+    or column.split_where(byte => not letters_and_digits.has(byte)).count(has_letter) >= 2
+}
+
+// A number may have a sign, a point, quotes or any other marks.
+fn is_number(text: [u8]) -> Bool { has_digit(text) and not has_letter(text) }
+
+fn starts_with_two_numbers(text: [u8]) -> Bool {
+  end = text.find_in_or_end(separators)
+  rest = text[text.skip(end, separators)..]
+  is_number(text[..end]) and is_number(rest[..rest.find_in_or_end(separators)])
+}
+
+fn has_digit(text: [u8]) -> Bool { text.find_in(digits) is not none }
+
+fn has_letter(text: [u8]) -> Bool { text.find_in(letters) is not none }
