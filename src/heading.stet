@@ -2,10 +2,13 @@
 must not panic
 
 import unicode
+import ./heading_format {
+  as_ascii, columns_in, opens_with_two_numbers, reads_as_heading, reads_as_name, has_letters,
+  has_digits,
+}
 
 const letters = ascii_set_where(c => c is 'a'..='z' | 'A'..='Z')
 const digits = ascii_set("0123456789")
-const letters_and_digits = ascii_set_where(c => c is 'a'..='z' | 'A'..='Z' | '0'..='9')
 const blanks = ascii_set(" \t")
 const separators = ascii_set(" \t,")
 
@@ -13,6 +16,8 @@ const separators = ascii_set(" \t,")
 //
 // It isn't enough that it's not a packet: passing over "0,15OO" would lose one without a word.
 pub fn is_heading(content: [u8]) -> Bool {
+  claim result == reads_as_heading(content)
+
   text = in_ascii(content)
   if not has_digit(text) { return true }
 
@@ -22,6 +27,8 @@ pub fn is_heading(content: [u8]) -> Bool {
 
 // Writes another language's letters as "a" and its digits as "0", and its other signs as "?".
 fn in_ascii(content: [u8]) -> List<u8> {
+  claim result == as_ascii(content)
+
   if content.is_ascii() { return copy content }
 
   content.utf8_lossy().char_list().map(c => {
@@ -39,6 +46,8 @@ fn in_ascii(content: [u8]) -> List<u8> {
 
 // A name may have spaces, as "Port 7 arrivals" does, so only the first is sure to end a column.
 fn columns_of(text: [u8]) -> List<[u8]> {
+  claim result == columns_in(text)
+
   if text.has(',') { return text.split_where(byte => byte == ',') }
 
   end = text.find_in_or_end(blanks)
@@ -47,15 +56,19 @@ fn columns_of(text: [u8]) -> List<[u8]> {
 
 // "t0" and "1st_seen" are names, but "1500 bytes" and "0x5dc" aren't.
 fn is_name(column: [u8]) -> Bool {
-  start = column.find_in(letters_and_digits) else return false
-  letters.has(column[start])
-    or column.split_where(byte => not letters_and_digits.has(byte)).count(has_letter) >= 2
+  claim result == reads_as_name(column)
+
+  first_letter = column.find_in(letters)
+  words = column.split_where(byte => not letters.has(byte) and not digits.has(byte))
+  (first_letter is some(at) and not has_digit(column[..at])) or words.count(has_letter) >= 2
 }
 
 // A number may have a sign, a point, quotes or any other marks.
 fn is_number(text: [u8]) -> Bool { has_digit(text) and not has_letter(text) }
 
 fn starts_with_two_numbers(text: [u8]) -> Bool {
+  claim result == opens_with_two_numbers(text)
+
   end = text.find_in_or_end(separators)
   rest = text[text.skip(end, separators)..]
   is_number(text[..end]) and is_number(rest[..rest.find_in_or_end(separators)])

@@ -275,6 +275,76 @@ test "a burst of nothing drops everything, which isn't a failure" with scenarios
   })
 }
 
+const export_packets = "0,1500\n100,1500\n205,1500\n"
+
+test "a heading changes no answer, however it's worded" with scenarios {
+  names =
+    each("time_us,bytes", `"Time (µs)","Frame length"`, "t0 l2_bytes", "arrivals", "时间,字节")
+  with_samples(() => {
+    write_file("export.csv", "{names}\n{export_packets}")
+    expect answers("traces\n10 Mbit/s", "export.csv") == [
+      "export: 3 packets, 4,500 bytes over 205 us",
+      "export at 10 Mbit/s needs a burst of 4244 bytes.",
+      "A burst of 4243 bytes drops 1 of 3 packets:",
+      heading,
+      "3 205 1500 0.75",
+    ]
+  })
+}
+
+test "a heading may follow a byte-order mark, a comment and a blank line" with scenarios {
+  with_samples(() => {
+    write_file(
+      "export.csv",
+      "\u{feff}# port 7\n\ntime,size\n{export_packets}".replace("\n", "\r\n"),
+    )
+    expect answers("check 10 Mbit/s 3 kB", "export.csv") == [
+      "export at 10 Mbit/s with a burst of 3000 bytes drops 1 of 3 packets.",
+      "That's 1500 of 4500 bytes, and at most 1 packet in a row.",
+      heading,
+      "3 205 1500 1243.75",
+    ]
+  })
+}
+
+test "each file has a heading or not, by itself" with scenarios {
+  with_samples(() => {
+    write_file("a.csv", export_packets)
+    write_file("b.csv", "time,size\n{export_packets}")
+    names = each(["a", "b"], ["b", "a"])
+    expect answers("burst 4 kB", "{names[0]}.csv {names[1]}.csv") == names.flat_map(name => [
+      "{name} with a burst of 4000 bytes needs a rate of 19.512196 Mbit/s.",
+      "A rate of 19.512195 Mbit/s drops 1 of 3 packets:",
+      heading,
+      "3 205 1500 0.000003125",
+    ])
+  })
+}
+
+const bad_time = "the time must be a whole number of microseconds, below 2^64"
+
+test "a heading counts as a line, and excuses no other" with scenarios {
+  (contents, reason) = each(
+    ("time,size\n0,1500\ntime,size\n100,1500\n", "line 3: {bad_time}"),
+    ("time,size\nus,bytes\n0,1500\n", "line 2: {bad_time}"),
+    ("time,size\n100,1500\n0,1500\n", "line 3: the time is earlier than the previous packet's"),
+    ("time,size\n", "there are no packets"),
+    ("time,size", "there are no packets"),
+  )
+
+  with_samples(() => {
+    write_file("export.csv", contents)
+    expect_refused("export.csv", "export.csv: {reason}")
+  })
+}
+
+test "a mistyped first packet isn't passed over as a heading" with scenarios {
+  with_samples(() => {
+    write_file("export.csv", "O,1500\n100,1500\n205,1500\n")
+    expect_refused("export.csv", "export.csv: line 1: {bad_time}")
+  })
+}
+
 // Each line, and the start of the reason that it's refused.
 const malformed: List<(Text, Text)> = [
   ("burst", "type a size"),
@@ -406,8 +476,9 @@ fn plural(count: Int, noun: Str) -> Text {
   if count == 1 { "1 {noun}" } else { "{count} {noun}s" }
 }
 
-fn trace_text(arrivals: Arrivals) -> Text {
+fn trace_text(arrivals: Arrivals, has_heading: Bool) -> Text {
   var text = "# time size\n", time = 0
+  if has_heading { text.add("t0 l2_bytes\n") }
   for (gap, size_less_one) in arrivals {
     time += gap
     text.add("{time} {Int(size_less_one) + 1}\n")
@@ -420,6 +491,7 @@ test "a session agrees with a plain policer" (
   first: Arrivals,
   second: Arrivals,
   questions: Questions,
+  has_heading: (Bool, Bool),
 ) with scenarios {
   var input = "", expected = List<Text>()
   for (ask, choice) in questions {
@@ -439,7 +511,7 @@ test "a session agrees with a plain policer" (
     if choice is not :first { expected.append(model_answer("wan", second, ask)) }
   }
 
-  (first_text, second_text) = (trace_text(first), trace_text(second))
+  (first_text, second_text) = (trace_text(first, has_heading.0), trace_text(second, has_heading.1))
   files = [("wan2.txt", first_text.bytes), ("wan.txt", second_text.bytes)]
   scenarios.run(main, autostart: false, files: files, () => {
     ran = run_command("wan2.txt wan.txt", input: input)

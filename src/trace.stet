@@ -39,11 +39,17 @@ pub fn Trace.add_line(edit self, line: [u8]) {
   claim @packets == if succeeds { old @packets + packets_on(line) } else { old @packets }
   claim succeeds == (is_valid_line(line) and form_a_trace(old @packets + packets_on(line)))
 
-  // In a file whose lines end with CR alone, a comment would hide all the packets after it.
+  content = read_content(line)
+  if not content.is_empty() { @add(parse_packet(content)) }
+}
+
+// Returns the line without its comment, or the spaces around it.
+pub fn read_content(line: [u8]) -> [u8] {
+  // In a file whose lines end with CR alone, a comment or a heading would hide the packets after
+  // it.
   if line.trim().has('\r') { fail Problem.bare_return }
 
-  content = line.cut('#').0.trim()
-  if not content.is_empty() { @add(parse_packet(content)) }
+  line.cut('#').0.trim()
 }
 
 fn parse_packet(content: [u8]) -> Packet {

@@ -3,9 +3,12 @@ part proofs/trace_file
 
 import io
 import system
-import ./trace { Packet, Problem, Trace }
+import ./heading { is_heading }
+import ./heading_format { reads_as_heading }
+import ./trace { Packet, Problem, Trace, read_content }
 import ./trace_format {
-  are_valid_lines, form_a_trace, is_valid_file, is_valid_line, packets_on, lines_of, packets_of,
+  are_valid_from_top, are_valid_lines, content_of, is_empty_line, is_heading_line, form_a_trace,
+  is_valid_file, is_valid_line, packet_in, packets_on, lines_of, packets_of,
 }
 
 pub data BadLine { number: Int, problem: Problem }
@@ -36,6 +39,7 @@ pub fn read(path: Path) -> Trace {
   _ = input.fill(byte_order_mark.size)
   if input.buffered().starts_with(byte_order_mark) { input.skip(byte_order_mark.size) }
 
+  var is_at_top = true    // The lines so far are all blank or comments.
   var searched: Size = 0  // This much of the current line is known to have no LF.
   loop {
     invariant input.name == path.display() and input.end == system.no_limit
@@ -43,7 +47,7 @@ pub fn read(path: Path) -> Trace {
     invariant every i in 0..searched { input.buffered()[i] != '\n' }
     invariant every contents: List<u8> {
       if io.holds(path.display(), contents) {
-        is_read_up_to(contents, input.position(), loaded.packets)
+        is_read_up_to(contents, input.position(), loaded.packets, is_at_top)
       }
     }
 
@@ -60,13 +64,13 @@ pub fn read(path: Path) -> Trace {
 
     prove every contents: List<u8> {
       if io.holds(path.display(), contents) {
-        follows_from_line(contents, input.position(), loaded.packets, line, is_last)
+        follows_from_line(contents, input.position(), loaded.packets, is_at_top, line, is_last)
       }
     } by {
-      one_more_line(contents, input.position(), loaded.packets, line, is_last)
+      one_more_line(contents, input.position(), loaded.packets, is_at_top, line, is_last)
     }
 
-    loaded.add_line(line) catch problem { fail BadLine { number, problem } }
+    take_line(edit loaded, line, edit is_at_top) catch problem { fail BadLine { number, problem } }
     if is_last {
       // A pipe is written to as it's read, but that can't change what has been read.
       if at_start.kind is :file and file.stat() != at_start { fail file.error(:changed) }
@@ -77,4 +81,25 @@ pub fn read(path: Path) -> Trace {
     searched = 0
     number += 1
   }
+}
+
+// Adds the line's packet, if it has one. The first line with any content may be a heading instead.
+fn take_line(edit loaded: Trace, line: [u8], edit is_at_top: Bool) {
+  claim succeeds
+    == (is_allowed(line, old is_at_top) and form_a_trace(old loaded.packets + packets_on(line)))
+  claim if succeeds {
+    loaded.packets == old loaded.packets + packets_on(line)
+      and is_at_top == (old is_at_top and is_empty_line(line))
+  }
+
+  proof a_packet_is_no_heading(content_of(line))
+  if is_at_top {
+    content = read_content(line)
+    if content.is_empty() { return }
+
+    is_at_top = false
+    if is_heading(content) { return }
+  }
+
+  loaded.add_line(line)
 }

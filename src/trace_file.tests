@@ -35,6 +35,34 @@ test "a bad line's number counts comments and blank lines, and a long line once"
   }
 }
 
+test "a heading may follow comments and blank lines, and have a comment of its own" {
+  top = each("", "\u{feff}", "# port 7\n\n \t\n")
+  heading = each("time,size", "  time size # 0 64", `"# of us","bytes"`, "t".repeat(200_000))
+  expect read_back("{top}{heading}{each("\n", "\r\n", "\n#\n\n")}0 64\n5,1500") == two_packets
+}
+
+test "a heading can't follow a packet or another heading" {
+  contents = "{each("0 64", "time,size")}\n\n# more\ntime,size\n5 1500\n"
+  expect read_back(contents) fails BadLine { number: 4, problem: :bad_time }
+}
+
+test "a heading can't hide packets behind a CR" {
+  contents = "{each("time,size\r", "time,size # us\r", "time\rsize ")}0 64\n5,1500\n"
+  expect read_back(contents) fails BadLine { number: 1, problem: :bare_return }
+}
+
+test "a mistyped first packet is refused for what's wrong with it" {
+  (line, expected) = each(
+    ("0.5,64", Problem.bad_time),
+    ("O,64", Problem.bad_time),
+    ("0,0", Problem.bad_size),
+    ("0,15OO # a comment", Problem.bad_size),
+    ("0,64,tcp", Problem.not_two_fields),
+  )
+
+  expect read_back("# port 7\n{line}\n5,1500\n") fails BadLine { number: 2, problem: expected }
+}
+
 test "a disk that fails never gives part of a trace" {
   var contents = ""
   for time in 0..3000 { contents.add("{time} 1500\n") }

@@ -1,4 +1,5 @@
 // What the text of a trace means, for the claims about reading one. None of this is built.
+import ./heading_format { reads_as_heading }
 import ./trace { Packet }
 
 const digits = ascii_set("0123456789")
@@ -22,11 +23,20 @@ pub spec fn packet_in(content: [u8]) -> Packet? {
 }
 
 // A line without its comment, or the spaces around it.
-spec fn content_of(line: [u8]) -> [u8] { line.cut('#').0.trim() }
+pub spec fn content_of(line: [u8]) -> [u8] { line.cut('#').0.trim() }
 
 pub spec fn is_valid_line(line: [u8]) -> Bool {
   not line.trim().has('\r')
     and (content_of(line).size == 0 or packet_in(content_of(line)) is not none)
+}
+
+// Whether the line is blank, or only a comment.
+pub spec fn is_empty_line(line: [u8]) -> Bool {
+  not line.trim().has('\r') and content_of(line).size == 0
+}
+
+pub spec fn is_heading_line(line: [u8]) -> Bool {
+  not line.trim().has('\r') and content_of(line).size > 0 and reads_as_heading(content_of(line))
 }
 
 // The line's packet, if it has one.
@@ -52,6 +62,13 @@ pub spec fn are_valid_lines(lines: [List<u8>]) -> Bool {
   every line in lines { is_valid_line(line) }
 }
 
+// At the top of a file, the first line that isn't blank or a comment may be a heading instead.
+pub spec fn are_valid_from_top(lines: [List<u8>]) -> Bool {
+  first = lines.first() else return true
+  if is_empty_line(first) { return are_valid_from_top(lines[1..]) }
+  (is_heading_line(first) or is_valid_line(first)) and are_valid_lines(lines[1..])
+}
+
 pub spec fn is_valid_file(contents: [u8]) -> Bool {
-  are_valid_lines(lines_of(contents)) and form_a_trace(packets_of(lines_of(contents)))
+  are_valid_from_top(lines_of(contents)) and form_a_trace(packets_of(lines_of(contents)))
 }

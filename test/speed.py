@@ -3,6 +3,7 @@
 import subprocess
 
 with open("huge.csv", "w") as trace:
+    trace.write("time_us,bytes\n")
     trace.writelines(f"{i * 1000},1500\n" for i in range(5_000_000))
 
 for typed, last_line in {

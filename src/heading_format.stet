@@ -1,0 +1,58 @@
+// Which text counts as a trace's heading, for the claims about reading one. None of this is built.
+import unicode
+
+const blanks = ascii_set(" \t")
+const gap_bytes = ascii_set(" \t,")
+
+spec fn is_digit(byte: u8) -> Bool { '0' <= byte <= '9' }
+
+spec fn is_letter(byte: u8) -> Bool { 'a' <= byte <= 'z' or 'A' <= byte <= 'Z' }
+
+pub spec fn has_digits(text: [u8]) -> Bool {
+  any byte in text { is_digit(byte) }
+}
+
+pub spec fn has_letters(text: [u8]) -> Bool {
+  any byte in text { is_letter(byte) }
+}
+
+pub spec fn stand_in(code: Int) -> u8 {
+  if 0 <= code < 128 { return u8(code) }
+  scalar = u32.of(code) else return '?'
+  c = Char.of(scalar) else return '?'
+  if unicode.is_letter(c) { 'a' } else if unicode.is_digit(c) { '0' } else { '?' }
+}
+
+// Letters and digits count alike in every language.
+pub spec fn as_ascii(content: [u8]) -> [u8] {
+  if every byte in content { byte < 128 } { return content }
+  utf8_chars(content.utf8_lossy()).map(code => stand_in(code))
+}
+
+pub spec fn reads_as_number(text: [u8]) -> Bool { has_digits(text) and not has_letters(text) }
+
+// A name has a letter before any digit, or two words with letters.
+pub spec fn reads_as_name(column: [u8]) -> Bool {
+  words = column.split_where(byte => not is_letter(byte) and not is_digit(byte))
+  (any i, byte in column { is_letter(byte) and not has_digits(column[..i]) })
+    or words.count(word => has_letters(word)) >= 2
+}
+
+pub spec fn columns_in(text: [u8]) -> [[u8]] {
+  space = text.find_in_or_end(blanks)
+  if text.has(',') { text.split_where(byte => byte == ',') } else { [text[..space], text[space..]] }
+}
+
+pub spec fn opens_with_two_numbers(text: [u8]) -> Bool {
+  gap_start = text.find_in_or_end(gap_bytes)
+  rest = text[text.skip(gap_start, gap_bytes)..]
+  reads_as_number(text[..gap_start]) and reads_as_number(rest[..rest.find_in_or_end(gap_bytes)])
+}
+
+pub spec fn reads_as_heading(content: [u8]) -> Bool {
+  text = as_ascii(content)
+  not has_digits(text)
+    or ((any column in columns_in(text) { reads_as_name(column) })
+      and (every column in columns_in(text) { not reads_as_number(column) })
+      and not opens_with_two_numbers(text))
+}
