@@ -4,9 +4,9 @@ import unicode
 const blanks = ascii_set(" \t")
 const gap_bytes = ascii_set(" \t,")
 
-spec fn is_digit(byte: u8) -> Bool { '0' <= byte <= '9' }
+pub spec fn is_digit(byte: u8) -> Bool { '0' <= byte <= '9' }
 
-spec fn is_letter(byte: u8) -> Bool { 'a' <= byte <= 'z' or 'A' <= byte <= 'Z' }
+pub spec fn is_letter(byte: u8) -> Bool { 'a' <= byte <= 'z' or 'A' <= byte <= 'Z' }
 
 pub spec fn has_digits(text: [u8]) -> Bool {
   any byte in text { is_digit(byte) }

@@ -1,10 +1,12 @@
 // Reads a trace from its file, a buffer at a time.
-part proofs/trace_file
+part proofs/heading, proofs/trace_file
 
 import io
 import system
 import ./heading { is_heading }
-import ./heading_format { reads_as_heading }
+import ./heading_format {
+  columns_in, has_digits, has_letters, is_digit, is_letter, reads_as_heading, reads_as_name,
+}
 import ./trace { Packet, Problem, Trace, read_content }
 import ./trace_format {
   are_valid_from_top, are_valid_lines, content_of, is_empty_line, is_heading_line, form_a_trace,

@@ -46,10 +46,6 @@ spec fn follows_from_line(
   }
 }
 
-proof fn a_packet_is_no_heading(content: [u8]) {
-  claim if packet_in(content) is not none { not reads_as_heading(content) }
-}
-
 proof fn start_of_a_trace(start: [Packet], rest: [Packet]) {
   claim if form_a_trace(start + rest) { form_a_trace(start) }
 }
