@@ -13,7 +13,6 @@ pub proof fn numbers_are_no_heading(content: [u8]) {
   if not has_letters(content) {
     prove every column in columns_in(content) { not reads_as_name(column) } by {
       no_letters_in_parts(content, byte => byte == ',')
-      prove not has_letters(column)
       no_letters_in_parts(column, byte => not is_letter(byte) and not is_digit(byte))
     }
   }
@@ -45,7 +44,5 @@ pub proof fn a_heading_changes_nothing(top: [List<u8>], heading: [u8], rest: [Li
     a_heading_changes_nothing(top[1..], heading, rest)
     prove top + [heading] + rest == [top[0]] + (top[1..] + [heading] + rest)
     prove top + rest == [top[0]] + (top[1..] + rest)
-    first_line(top[0], top[1..] + [heading] + rest, true)
-    first_line(top[0], top[1..] + rest, false)
   }
 }
