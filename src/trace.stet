@@ -45,8 +45,7 @@ pub fn Trace.add_line(edit self, line: [u8]) {
 
 // Returns the line without its comment, or the spaces around it.
 pub fn read_content(line: [u8]) -> [u8] {
-  // In a file whose lines end with CR alone, a comment or a heading would hide the packets after
-  // it.
+  // In a file whose lines end with CR alone, a comment or a heading would hide later packets.
   if line.trim().has('\r') { fail Problem.bare_return }
 
   line.cut('#').0.trim()
