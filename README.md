@@ -27,6 +27,10 @@ Build it with `stet build`, and name one or more traces:
   in bytes, with spaces or a comma between them. `#` starts a comment. The last line needs no line
   ending, so **a capture that was cut off inside its last number is read as it stands:** `100 1500`
   cut to `100 15` is a 15-byte packet, and the burst can come out too small with no warning.
+- **A heading,** such as `time_us,bytes`, may be a trace's first line that isn't blank or a comment.
+  It's passed over, in any wording or language. **The columns are still the time in whole
+  microseconds and then the size in bytes, whatever the heading calls them.** A line that looks like
+  a mistyped packet, such as `0,15OO` or `time,1500`, is refused. If it's a heading, add a `#`.
 - **A rate** is a number and a unit, such as `2.5 Gbit/s`, `100Mbps` or `1.25 MB/s`. The units are
   `bit/s`, `bps` and `B/s` (bytes), each with an optional `k`, `M`, `G` or `T` (powers of 1000).
 - **A size** is a number and a unit too, such as `4 kB` or `1.5KiB`. The units are `B` or `bytes`,
@@ -63,11 +67,16 @@ src/policer.stet defines. Its bucket starts full, and a dropped packet takes no 
 - A rate, `burst` and `check` never disagree about whether a policer passes a trace.
 - These calculations never round or overflow, can't panic, and always finish.
 
-**Reading traces,** against the format that src/trace_format.stet defines.
+**Reading traces,** against the format that src/trace_format.stet and src/heading_format.stet
+define.
 
 - A loaded trace has exactly its file's packets, in order, and no line of a valid file is refused.
   Both assume that nothing changes the file while it's read. Refusing a file that does change is
   only tested, and goes by its size and modification time.
+- A trace with a heading has the same packets as that trace without it, and a file that needs no
+  heading to be valid keeps all its packets.
+- A packet is never taken for a heading, and nor is ASCII text that has a digit and no letter. That
+  other mistyped packets are refused, and that the usual headings fit the format, is only tested.
 - Every file that's named has a trace of its own, and no two traces have the same name. Files with
   different paths are never refused for their names. How a name is made from a path is only tested.
 
