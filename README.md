@@ -60,10 +60,11 @@ src/policer.stet defines. Its bucket starts full, and a dropped packet takes no 
 - The drops that are found are exactly those at one byte less, in order, each with its exact
   shortfall. There's at least one, and none is short by more than a byte.
 - The rate that `burst` finds passes the whole trace, and every lower rate drops a packet. The drops
-  are exactly those at one bit per second less. It only finds no rate if none below 2^64 passes, and
-  then it gives the smallest burst that passes at one.
-- `check` passes a trace just when the policer does, and the burst less its spare bytes is the depth
-  for that rate. Otherwise its drops, their bytes and the most in a row are exactly the policer's.
+  are exactly those at one bit per second less.
+- `burst` only says that no rate passes if none below 2^64 bit/s does. It then gives the smallest
+  burst for which some rate passes.
+- `check` passes a trace just when the policer does, and its spare bytes are exactly how far the
+  burst could shrink. Otherwise its drops, their bytes and the most in a row are the policer's.
 - A rate, `burst` and `check` never disagree about whether a policer passes a trace.
 - These calculations never round or overflow, can't panic, and always finish.
 
@@ -73,12 +74,16 @@ define.
 - A loaded trace has exactly its file's packets, in order, and no line of a valid file is refused.
   Both assume that nothing changes the file while it's read. Refusing a file that does change is
   only tested, and goes by its size and modification time.
-- A trace with a heading has the same packets as that trace without it, and a file that needs no
-  heading to be valid keeps all its packets.
-- A packet is never taken for a heading, and nor is ASCII text that has a digit and no letter. That
-  other mistyped packets are refused, and that the usual headings fit the format, is only tested.
+- A heading that's accepted changes nothing: the trace has the same packets as it would without it.
+- A correctly written packet is never taken for a heading. Nor is a line of ASCII that has a digit
+  and no letter, such as `0.5,1500`.
 - Every file that's named has a trace of its own, and no two traces have the same name. Files with
   different paths are never refused for their names. How a name is made from a path is only tested.
+
+The rest of telling a heading from a mistyped packet is only tested, and can go wrong either way.
+**A first packet that's damaged until it reads like names, such as `O,15OO`, is passed over, and the
+burst can come out too small with no warning.** And some real headings with digits, such as
+`1:time,2:bytes`, are refused until you add a `#`.
 
 **Reading commands,** against the numbers and units that src/notation.stet defines.
 
