@@ -60,3 +60,49 @@ no warning and exit code 0. Bursts are at 10 Mbit/s, where the three packets abo
 5. **Headings that number their columns first need a `#`** (the open question's price). Besides
    `1st,2nd`, that's `1:time,2:bytes`, `[1] time,[2] size` and `1. Zeit,2. Größe`. The error doesn't
    mention headings or `#`.
+
+## 2027-01-07, second review, at f999717
+
+### What I tried
+I looked where the review above didn't. The code hasn't changed since, so its two bugs stand.
+
+- A 6 GB trace of 280 million packets over three days, with times since 1970. It loaded in 18 s and
+  took 4.4 GB of memory. A rate took 7 s and agreed with a separate calculation. `burst` took 43 s.
+- 150,000 random keys and words in 300 sessions, with the window resized down to one column. None
+  crashed or hung. Tab on 20 odd names (emoji, right-to-left, invisible characters, not UTF-8).
+- Ctrl-Z and `fg`, Ctrl-C held down, four signals at the prompt, and a window closed while idle and
+  while busy. The terminal was restored after each signal.
+- Scripts: 200,000 piped rates, Ctrl-C amid thousands of short answers, sockets, non-blocking pipes,
+  and commands with a byte-order mark and CR LF.
+- What a typed session does next, once its `tee` has gone or its file can't grow.
+- Exports in UTF-16, and with quoted numbers, empty rows or a heading of two lines. All are refused.
+  A trace that's renamed, linked or given new permissions while it loads isn't.
+
+### Bugs
+I found no new ones.
+
+### For the owner to decide
+In the first three, steady.csv is made by `seq 0 1000 499999000 | sed 's/$/,1500/'`, and `1 Gbit/s`
+lists 500,000 drops.
+
+1. **With `| tee log`, the session doesn't outlive Ctrl-C.** NOTES.md says that "the session goes
+   on". Type `1 Gbit/s` and press Ctrl-C during the list, which also ends `tee`. The next two
+   commands are read and get no answer or message, and the third ends the program (141). That's a
+   closed pipe, so I don't count it as a bug, but it looks like a hang. With `tee -i` all is well.
+   Should README.md suggest that, or the program end at once?
+2. **With `2>&1 | tee log`, no line says that an answer is incomplete,** despite rule 10. After the
+   same Ctrl-C, the screen and the log just stop, perhaps inside a row, since standard error went to
+   `tee` too. Piped commands lose the line as well. Without `2>&1` it reaches the screen, but not
+   the log. `tee -i` puts it in both for typed commands.
+3. **If typed answers go to a file that can't grow, nothing says so until `quit`.** With `> answers`
+   and a limit of 1 KiB on files, `1 Gbit/s` was cut off inside row 20, and the prompt came back as
+   usual. Every later answer was lost, even once the limit was lifted. Only at `quit` came "The
+   program couldn't write its standard output." and exit code 101. Piped commands stop at once.
+4. **The heading `0,1` is read as a packet.** pandas writes it for unnamed columns. Above the three
+   packets of the first review, it gives 4245 bytes for 4244, and the drop is packet 4 for 3. The
+   ticket requires this, since such a file loaded before. Should README.md warn of it?
+5. **A UTF-16 trace with CR LF gets a misleading error:** "line 1: a line must end with LF or CR LF,
+   and not with CR alone". Windows tools often save text that way. Should it name the encoding?
+6. **Two ways of starting give no prompt, and NOTES.md lists neither.** With `> answers 2>&1`, typed
+   commands are read as plain lines, and their errors go only to the file. And
+   `cat link.csv | tmp/main /dev/stdin` on a terminal prints nothing, and exits with 0.
