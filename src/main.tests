@@ -345,6 +345,28 @@ test "a mistyped first packet isn't passed over as a heading" with scenarios {
   })
 }
 
+const error_value = "a spreadsheet's error value is in place of the time"
+
+test "a row with a spreadsheet's error is refused" with scenarios {
+  row = each("#N/A,1500", "#DIV/0!,1500", "#N/A,#N/A", "########,1500", "#REF!\t1500")
+  with_samples(() => {
+    write_file("export.csv", "0,1500\n{row}\n205,1500\n")
+    expect_refused("export.csv", "export.csv: line 2: {error_value}")
+
+    write_file("export.csv", "#VALUE!,1500\n100,1500\n")
+    expect_refused("export.csv", "export.csv: line 1: {error_value}")
+  })
+}
+
+test "every other comment is still a comment" with scenarios {
+  comment = each("#100,1500", "# N/A,1500", "#port 7", "########", "#### port 7, uplink")
+  with_samples(() => {
+    write_file("export.csv", "0,1500\n{comment}\n205,1500\n")
+    expect answers("10 Mbit/s", "export.csv")[0]
+      == "export at 10 Mbit/s needs a burst of 2744 bytes."
+  })
+}
+
 // Each line, and the start of the reason that it's refused.
 const malformed: List<(Text, Text)> = [
   ("burst", "type a size"),
