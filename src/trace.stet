@@ -1,7 +1,9 @@
 // Arrival traces, and the text format that they're read from.
 must not panic
 
-import ./trace_format { form_a_trace, is_valid_line, packet_in, packets_on }
+import ./trace_format {
+  content_of, form_a_trace, is_valid_line, may_hide_packet, packet_in, packets_on,
+}
 
 pub type PacketSize = u64 where it >= 1
 
@@ -45,6 +47,9 @@ pub fn Trace.add_line(edit self, line: [u8]) {
 
 // Returns the line without its comment, or the spaces around it.
 pub fn read_content(line: [u8]) -> [u8] {
+  claim fails == may_hide_packet(line)
+  claim if succeeds { result == content_of(line) }
+
   // In a file whose lines end with CR alone, a comment or a heading would hide later packets.
   if line.trim().has('\r') { fail Problem.bare_return }
 

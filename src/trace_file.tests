@@ -63,6 +63,27 @@ test "a mistyped first packet is refused for what's wrong with it" {
   expect read_back("# port 7\n{line}\n5,1500\n") fails BadLine { number: 2, problem: expected }
 }
 
+type LineNumber = Int where 1 <= it <= 4
+
+test "a spreadsheet's error in any row refuses the file at that row" (
+  number: LineNumber,
+  marks: u8,
+  size: u16,
+) {
+  value = each("#N/A", "#VALUE!", "#REF!", "#DIV/0!", "#NUM!", "#NAME?", "#NULL!")
+  rows = ["", ",{size}", " {size}", "\t{size}", ",{value}"].map(rest => "{value}{rest}")
+  for row in rows + ["##{"#".repeat(marks)},{size}"] {
+    for line in ["{row}\n", "{row}\r\n", " \t{row}\n"] {
+      expect read_back("{"0,64\n".repeat(number - 1)}{line}5,1500\n") fails BadLine { number, .. }
+    }
+  }
+}
+
+test "a comment that's only like a spreadsheet's error is passed over" {
+  comment = each("#N/A?", "#n/a,64", "#WERT!,64", "##N/A,64", "#,64", "## ,64", "###\t64", "# #N/A")
+  expect read_back("{comment}\n0 64 #N/A\n{comment}\n5,1500 ##,") == two_packets
+}
+
 test "a disk that fails never gives part of a trace" {
   var contents = ""
   for time in 0..3000 { contents.add("{time} 1500\n") }

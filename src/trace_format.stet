@@ -25,18 +25,37 @@ pub spec fn packet_in(content: [u8]) -> Packet? {
 // A line without its comment, or the spaces around it.
 pub spec fn content_of(line: [u8]) -> [u8] { line.cut('#').0.trim() }
 
+// A spreadsheet writes one of these words for a cell that it can't work out, and fills one that's
+// too narrow with #. Such a row had a packet, so it's no comment.
+spec fn has_error_value(line: [u8]) -> Bool {
+  text = line.trim()
+  word = text[..text.find_in_or_end(gap_bytes)]
+  marks = text.skip(0, "#")
+  word == "#N/A".bytes
+    or word == "#VALUE!".bytes
+    or word == "#REF!".bytes
+    or word == "#DIV/0!".bytes
+    or word == "#NUM!".bytes
+    or word == "#NAME?".bytes
+    or word == "#NULL!".bytes
+    or (marks >= 2 and text.get(marks) == ',')
+}
+
+// Whether a packet could be lost in what looks like the line's comment.
+pub spec fn may_hide_packet(line: [u8]) -> Bool { line.trim().has('\r') or has_error_value(line) }
+
 pub spec fn is_valid_line(line: [u8]) -> Bool {
-  not line.trim().has('\r')
+  not may_hide_packet(line)
     and (content_of(line).size == 0 or packet_in(content_of(line)) is not none)
 }
 
 // Whether the line is blank, or only a comment.
 pub spec fn is_empty_line(line: [u8]) -> Bool {
-  not line.trim().has('\r') and content_of(line).size == 0
+  not may_hide_packet(line) and content_of(line).size == 0
 }
 
 pub spec fn is_heading_line(line: [u8]) -> Bool {
-  not line.trim().has('\r') and content_of(line).size > 0 and reads_as_heading(content_of(line))
+  not may_hide_packet(line) and content_of(line).size > 0 and reads_as_heading(content_of(line))
 }
 
 // The line's packet, if it has one.
