@@ -23,6 +23,7 @@
 - Traces are named on the command line, and loaded once, at the start. If one can't be read, changes while it's read, has a bad line or has no packets, the program says which and exits with 2.
 - Each file may have one heading, on its first line that isn't blank or a comment. It's passed over with no message, and counts in an error's line number. It needn't be UTF-8, and a `#` starts a comment there too.
 - That line is a heading if it has no digit. If it has one, it's cut into columns at its commas, or at its first space if there are none. It's then a bad line, and not a heading, if a column is a number (it has a digit and no letter), if its first two words are numbers, or if no column is a name. A name has a letter before any digit, as in `t0`, or two words with letters, as in `1st_seen`. Letters and digits may be of any language.
+- Spaces before a spreadsheet's error don't make it a comment. Its word ends at a comma, a space, a tab or the end of the line, and its case matters.
 - A trace's lines end with LF or CR LF. A line with a CR in the middle is a bad one, since a comment could otherwise hide the packets after it.
 - A trace's name is its file's name without the folder or extension, or `unnamed` if that's only spaces. If two would be the same, all the traces go by their paths as given, and if two of those would look the same, each gets its number too, as in `2:link.csv`. Giving the same path twice is refused.
 - A packet has at least one byte. Packets that share a time arrive in the file's order. In a list, packets are numbered from 1, not counting a heading, comments or blank lines.

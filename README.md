@@ -27,6 +27,10 @@ Build it with `stet build`, and name one or more traces:
   in bytes, with spaces or a comma between them. `#` starts a comment. The last line needs no line
   ending, so **a capture that was cut off inside its last number is read as it stands:** `100 1500`
   cut to `100 15` is a 15-byte packet, and the burst can come out too small with no warning.
+- **A spreadsheet's error** isn't a comment. A line is refused if its first word is `#N/A`,
+  `#VALUE!`, `#REF!`, `#DIV/0!`, `#NUM!`, `#NAME?` or `#NULL!`, or if it begins with two or more `#`
+  and then a comma. **Any other error value, such as `#WERT!`, is still passed over as a comment,**
+  and the burst can come out too small with no warning.
 - **A heading,** such as `time_us,bytes`, may be a trace's first line that isn't blank or a comment.
   It's passed over, in any wording or language. **The columns are still the time in whole
   microseconds and then the size in bytes, whatever the heading calls them.** A line that looks like
@@ -74,6 +78,7 @@ define.
 - A loaded trace has exactly its file's packets, in order, and no line of a valid file is refused.
   Both assume that nothing changes the file while it's read. Refusing a file that does change is
   only tested, and goes by its size and modification time.
+- A file with one of the spreadsheet's errors that are listed above never loads.
 - A heading that's accepted changes nothing: the trace has the same packets as it would without it.
 - A correctly written packet is never taken for a heading. Nor is a line of ASCII that has a digit
   and no letter, such as `0.5,1500`.

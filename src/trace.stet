@@ -18,6 +18,7 @@ pub type Trace { pub readonly packets: List<Packet> = [], pub readonly total_byt
 
 pub table Problem | message: Str {
   bare_return     | "a line must end with LF or CR LF, and not with CR alone"
+  error_value     | "a spreadsheet's error value is in place of the time"
   not_two_fields  | "expected a time in microseconds and a size in bytes"
   bad_time        | "the time must be a whole number of microseconds, below 2^64"
   bad_size        | "the size must be a whole number of bytes, from 1 to below 2^64"
@@ -51,9 +52,22 @@ pub fn read_content(line: [u8]) -> [u8] {
   claim if succeeds { result == content_of(line) }
 
   // In a file whose lines end with CR alone, a comment or a heading would hide later packets.
-  if line.trim().has('\r') { fail Problem.bare_return }
+  text = line.trim()
+  if text.has('\r') { fail Problem.bare_return }
+  if starts_with_error_value(text) { fail Problem.error_value }
 
   line.cut('#').0.trim()
+}
+
+const error_values: [Text; 7] = ["#N/A", "#VALUE!", "#REF!", "#DIV/0!", "#NUM!", "#NAME?", "#NULL!"]
+
+// A spreadsheet also writes a run of # for a number that's too wide for its column.
+fn starts_with_error_value(text: [u8]) -> Bool {
+  marks = text.skip(0, "#")
+  if marks == 0 { return false }
+
+  word = text[..text.find_in_or_end(separators)]
+  error_values.any(value => value.bytes == word) or (marks >= 2 and text.get(marks) == ',')
 }
 
 fn parse_packet(content: [u8]) -> Packet {
