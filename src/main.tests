@@ -345,6 +345,37 @@ test "a mistyped first packet isn't passed over as a heading" with scenarios {
   })
 }
 
+fn notice(file: Str, line_number: Int) -> Text {
+  "burst: {file}: line {line_number} was taken as a heading\n"
+}
+
+test "I'm told when a first packet may have been taken as a heading" with scenarios {
+  first = each("time size0 1500", "O,15OO", "t=0,len=1500")
+  with_samples(() => {
+    write_file("export.csv", "{first}\n100 1500\n205 1500\n")
+    ran = run_command("export.csv", input: "10 Mbit/s")
+    expect (ran.exit_code, ran.stderr) == (0, notice("export.csv", 1))
+    expect depth_lines(ran) == ["export at 10 Mbit/s needs a burst of 2869 bytes."]
+
+    shell = start_command("export.csv", has_terminal: true)
+    press(shell, "", "rate>")
+    expect screen(shell).starts_with(notice("export.csv", 1).trim())
+  })
+}
+
+test "the notice names its file and line, and a digit in a comment gets none" with scenarios {
+  with_samples(() => {
+    write_file("a.csv", "time,size # port 7\n{export_packets}")
+    write_file("b.csv", "# probe 2\nV1,V2\n{export_packets}")
+    ran = run_command("a.csv b.csv", input: "10 Mbit/s")
+    expect (ran.exit_code, ran.stderr) == (0, notice("b.csv", 2))
+    expect depth_lines(ran) == [
+      "a at 10 Mbit/s needs a burst of 4244 bytes.",
+      "b at 10 Mbit/s needs a burst of 4244 bytes.",
+    ]
+  })
+}
+
 const error_value = "a spreadsheet's error value is in place of the time"
 
 test "a row with a spreadsheet's error is refused" with scenarios {
