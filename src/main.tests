@@ -376,6 +376,40 @@ test "the notice names its file and line, and a digit in a comment gets none" wi
   })
 }
 
+table Piece    | text: Str | has_digit: Bool {
+  word         | "time"    | false
+  letter       | "O"       | false
+  chinese_word | "时间"    | false
+  zero         | "0"       | true
+  number       | "1500"    | true
+  arabic_digit | "١"       | true
+  comma        | ","       | false
+  space        | " "       | false
+  sign         | "="       | false
+}
+
+type Pieces = List<Piece> where it.size <= 6
+
+test "a line with a digit is a packet, is refused or gets the notice" (
+  pieces: Pieces,
+  has_comments: Bool,
+) with scenarios {
+  line = pieces.map(piece => piece.text).join("")
+  (top, line_number) = if has_comments { ("# port 7\n\n{line} # 0 64", 3) } else { (line, 1) }
+  with_samples(() => {
+    write_file("export.csv", "{top}\n{u64.max_value()},64\n")
+    ran = run_command("export.csv", input: "traces")
+    if not pieces.any(piece => piece.has_digit) {
+      expect (ran.exit_code, ran.stderr) == (0, "")
+    } else if ran.exit_code == 2 {
+      expect ran.stderr.starts_with("burst: export.csv: line {line_number}: ")
+    } else {
+      is_packet = ran.stdout.starts_with("export: 2 packets")
+      expect ran.stderr == if is_packet { "" } else { notice("export.csv", line_number) }
+    }
+  })
+}
+
 const error_value = "a spreadsheet's error value is in place of the time"
 
 test "a row with a spreadsheet's error is refused" with scenarios {
