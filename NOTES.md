@@ -1,7 +1,7 @@
 # Notes
 
 ## Open questions
-1. Should a first line that looks like a mistyped packet, such as `0,15OO`, `0.5,1500` or `0,0`, be passed over as a heading? The ticket's words would allow it, but the packet would be lost and the burst could come out too small, against rule 6. So it's still refused. The price is that a heading such as `time,1` or `1st,2nd` still needs a `#`. A first packet that's damaged until it reads like names, such as `O,15OO` or `t=0,len=1500`, can't be told from a heading.
+None.
 
 ## Rules that must always hold
 1. A bucket of the reported depth passes every packet of my trace.
@@ -9,19 +9,21 @@
 3. The packets listed are exactly those dropped at one byte less, each with its own time and shortfall.
 4. The depth is never below my largest packet.
 5. Tokens are counted exactly. Nothing is rounded and nothing overflows, even at a terabit per second over days.
-6. A rate, a size or a trace is read as I wrote it, or it's refused. It's never guessed at, rounded or partly skipped. So a mistyped first packet isn't taken for a heading.
+6. A rate, a size or a trace is read as I wrote it, or it's refused. It's never guessed at, rounded or partly skipped. So a first line that looks like a mistyped packet isn't taken for a heading.
 7. Each file that I name has a trace of its own, and a command is answered for just the traces that I ask for.
 8. The rate that `burst` reports passes my whole trace with my burst, and one bit per second less fails it. It says that no rate passes only when none does.
 9. `burst` and `check` list and count exactly the packets that the policer drops, and never contradict each other or the answer to a plain rate.
 10. When Ctrl-C cuts an answer short, a line says that it's incomplete.
 11. A trace with a heading gets the same answers as that trace without it.
 12. A line that's a packet is never taken for a heading, so a trace with no heading keeps all its packets.
+13. A line with a digit is never passed over without my being told, unless its digits are in a comment.
 
 ## Other rules
 - The bucket is full when a trace starts, and a dropped packet takes no tokens. So one drop can let the packets after it through.
 - A trace with a time that's earlier than the one before it is refused, with the line's number.
 - Traces are named on the command line, and loaded once, at the start. If one can't be read, changes while it's read, has a bad line or has no packets, the program says which and exits with 2.
-- Each file may have one heading, on its first line that isn't blank or a comment. It's passed over with no message, and counts in an error's line number. It needn't be UTF-8, and a `#` starts a comment there too.
+- Each file may have one heading, on its first line that isn't blank or a comment. It counts in an error's line number. It needn't be UTF-8, and a `#` starts a comment there too.
+- A digit of any language gets a heading its notice, which comes once the whole file has been read. So a file that has no packets gets it too, but one that has a bad line gets only the error.
 - That line is a heading if it has no digit. If it has one, it's cut into columns at its commas, or at its first space if there are none. It's then a bad line, and not a heading, if a column is a number (it has a digit and no letter), if its first two words are numbers, or if no column is a name. A name has a letter before any digit, as in `t0`, or two words with letters, as in `1st_seen`. Letters and digits may be of any language.
 - Spaces before a spreadsheet's error don't make it a comment. Its word ends at a comma, a space, a tab or the end of the line, and its case matters.
 - A trace's lines end with LF or CR LF. A line with a CR in the middle is a bad one, since a comment could otherwise hide the packets after it.

@@ -35,6 +35,10 @@ Build it with `stet build`, and name one or more traces:
   It's passed over, in any wording or language. **The columns are still the time in whole
   microseconds and then the size in bytes, whatever the heading calls them.** A line that looks like
   a mistyped packet, such as `0,15OO` or `time,1500`, is refused. If it's a heading, add a `#`.
+- **A heading that has a digit** outside its comment gets a notice on standard error, such as
+  `burst: export.csv: line 1 was taken as a heading`. Look at that line: **no rule can always tell a
+  heading from a damaged first packet,** such as `O,15OO` or `time size0 1500`, and if it was a packet
+  the burst can be too small. A line with no digit is passed over with no message.
 - **A rate** is a number and a unit, such as `2.5 Gbit/s`, `100Mbps` or `1.25 MB/s`. The units are
   `bit/s`, `bps` and `B/s` (bytes), each with an optional `k`, `M`, `G` or `T` (powers of 1000).
 - **A size** is a number and a unit too, such as `4 kB` or `1.5KiB`. The units are `B` or `bytes`,
@@ -86,9 +90,9 @@ define.
   different paths are never refused for their names. How a name is made from a path is only tested.
 
 The rest of telling a heading from a mistyped packet is only tested, and can go wrong either way.
-**A first packet that's damaged until it reads like names, such as `O,15OO`, is passed over, and the
-burst can come out too small with no warning.** And some real headings with digits, such as
-`1:time,2:bytes`, are refused until you add a `#`.
+A first packet that's damaged until it reads like names, such as `O,15OO`, is passed over with the
+notice, or **with no warning if it has no digit left before a `#`.** And some real headings with
+digits, such as `1:time,2:bytes`, are refused until you add a `#`.
 
 **Reading commands,** against the numbers and units that src/notation.stet defines.
 

@@ -25,6 +25,13 @@ pub fn is_heading(content: [u8]) -> Bool {
   columns.any(is_name) and not columns.any(is_number) and not starts_with_two_numbers(text)
 }
 
+// No rule can always tell a heading that has a digit from a damaged packet, such as "O,15OO".
+pub fn is_doubtful(heading: [u8]) -> Bool {
+  claim result == has_digits(as_ascii(heading))
+
+  has_digit(in_ascii(heading))
+}
+
 // Writes another language's letters as "a" and its digits as "0", and its other signs as "?".
 fn in_ascii(content: [u8]) -> List<u8> {
   claim result == as_ascii(content)

@@ -25,10 +25,10 @@ type LoadError { message: Text }
 
 fn load_trace(file: cli.File) -> Trace {
   claim if succeeds {
-    any trace_file.read(path) returned found { path == file.path() and found == result }
+    any trace_file.read(path) returned found { path == file.path() and found.trace == result }
   }
 
-  claim succeeds == any trace_file.read(_) returned found { not found.packets.is_empty() }
+  claim succeeds == any trace_file.read(_) returned found { not found.trace.packets.is_empty() }
 
   loaded = trace_file.read(file.path()) catch e {
     fail LoadError {
@@ -39,11 +39,16 @@ fn load_trace(file: cli.File) -> Trace {
     }
   }
 
-  if loaded.packets.is_empty() {
+  if loaded.doubtful_line is some(number) { warn_of_heading(file, number) }
+  if loaded.trace.packets.is_empty() {
     fail LoadError { message: "{file.text()}: there are no packets" }
   }
 
-  loaded
+  loaded.trace
+}
+
+fn warn_of_heading(file: cli.File, line_number: Int) {
+  Log.line("burst: {system.unquoted_line(file.text())}: line {line_number} was taken as a heading")
 }
 
 spec fn was_loaded(file: cli.File, loaded: Trace) -> Bool {

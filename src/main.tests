@@ -178,9 +178,9 @@ fn with_samples(scene: fn()) {
 const heading = "packet time (us) size (bytes) shortfall (bytes)"
 
 // Returns the lines of a session that succeeds, with single spaces.
-fn answers(input: Str, files: Str = "uplink.csv voice.txt") -> List<Text> {
+fn answers(input: Str, files: Str = "uplink.csv voice.txt", notices: Str = "") -> List<Text> {
   ran = run_command(files, input: input)
-  expect (ran.exit_code, ran.stderr) == (0, "")
+  expect (ran.exit_code, ran.stderr) == (0, notices)
   ran.stdout.lines().map(line => line.words().list().join(" "))
 }
 
@@ -282,7 +282,8 @@ test "a heading changes no answer, however it's worded" with scenarios {
     each("time_us,bytes", `"Time (µs)","Frame length"`, "t0 l2_bytes", "arrivals", "时间,字节")
   with_samples(() => {
     write_file("export.csv", "{names}\n{export_packets}")
-    expect answers("traces\n10 Mbit/s", "export.csv") == [
+    notices = if names == "t0 l2_bytes" { notice("export.csv", 1) } else { "" }
+    expect answers("traces\n10 Mbit/s", "export.csv", notices) == [
       "export: 3 packets, 4,500 bytes over 205 us",
       "export at 10 Mbit/s needs a burst of 4244 bytes.",
       "A burst of 4243 bytes drops 1 of 3 packets:",
@@ -373,6 +374,16 @@ test "the notice names its file and line, and a digit in a comment gets none" wi
       "a at 10 Mbit/s needs a burst of 4244 bytes.",
       "b at 10 Mbit/s needs a burst of 4244 bytes.",
     ]
+  })
+}
+
+test "the notice explains a file that's left with no packets" with scenarios {
+  with_samples(() => {
+    write_file("export.csv", "O,15OO\n")
+    expect run_command("export.csv") == CommandResult {
+      exit_code: 2,
+      stderr: notice("export.csv", 1) + "burst: export.csv: there are no packets\n",
+    }
   })
 }
 
@@ -598,11 +609,15 @@ test "a session agrees with a plain policer" (
     if choice is not :first { expected.append(model_answer("wan", second, ask)) }
   }
 
+  var notices = ""
+  if has_heading.0 { notices.add(notice("wan2.txt", 2)) }
+  if has_heading.1 { notices.add(notice("wan.txt", 2)) }
+
   (first_text, second_text) = (trace_text(first, has_heading.0), trace_text(second, has_heading.1))
   files = [("wan2.txt", first_text.bytes), ("wan.txt", second_text.bytes)]
   scenarios.run(main, autostart: false, files: files, () => {
     ran = run_command("wan2.txt wan.txt", input: input)
-    expect (ran.exit_code, ran.stderr) == (0, "")
+    expect (ran.exit_code, ran.stderr) == (0, notices)
     expect ran.stdout.lines().map(line => line.words().list().join(" ")) == expected
   })
 }

@@ -3,7 +3,7 @@ part proofs/heading, proofs/trace_file
 
 import io
 import system
-import ./heading { is_heading }
+import ./heading { is_doubtful, is_heading }
 import ./heading_format {
   columns_in, has_digits, has_letters, is_digit, is_letter, reads_as_heading, reads_as_name,
 }
@@ -13,6 +13,9 @@ import ./trace_format {
   is_valid_file, is_valid_line, packet_in, packets_on, lines_of, packets_of,
 }
 
+// `doubtful_line` is the number of a line that was taken as a heading, but may have been a packet.
+pub data Loaded { trace: Trace, doubtful_line: Int? }
+
 pub data BadLine { number: Int, problem: Problem }
 
 const byte_order_mark: [u8] = [0xef, 0xbb, 0xbf]
@@ -20,13 +23,13 @@ const byte_order_mark: [u8] = [0xef, 0xbb, 0xbf]
 // Fails with `changed` if another program writes to the file meanwhile.
 //
 // This finds the lines itself, because a proof can't follow `each_line`.
-pub fn read(path: Path) -> Trace {
+pub fn read(path: Path) -> Loaded {
   claim never uses files except [files.read]
 
   // If nothing changes the file meanwhile, the trace has exactly its packets, in order.
   claim every contents: List<u8> {
     if succeeds and io.holds(path.display(), contents) {
-      is_valid_file(contents) and result.packets == packets_of(lines_of(contents))
+      is_valid_file(contents) and result.trace.packets == packets_of(lines_of(contents))
     }
   }
 
@@ -37,7 +40,7 @@ pub fn read(path: Path) -> Trace {
 
   file = io.open(path)
   at_start = file.stat()
-  var input = file.reader(), loaded = Trace.new(), number = 1
+  var input = file.reader(), loaded = Trace.new(), number = 1, doubtful_line: Int? = none
   _ = input.fill(byte_order_mark.size)
   if input.buffered().starts_with(byte_order_mark) { input.skip(byte_order_mark.size) }
 
@@ -72,11 +75,15 @@ pub fn read(path: Path) -> Trace {
       one_more_line(contents, input.position(), loaded.packets, is_at_top, line, is_last)
     }
 
-    take_line(edit loaded, line, edit is_at_top) catch problem { fail BadLine { number, problem } }
+    is_in_doubt = take_line(edit loaded, line, edit is_at_top) catch problem {
+      fail BadLine { number, problem }
+    }
+
+    if is_in_doubt { doubtful_line = number }
     if is_last {
       // A pipe is written to as it's read, but that can't change what has been read.
       if at_start.kind is :file and file.stat() != at_start { fail file.error(:changed) }
-      return loaded
+      return Loaded { trace: loaded, doubtful_line }
     }
 
     input.skip(searched + 1)
@@ -86,7 +93,8 @@ pub fn read(path: Path) -> Trace {
 }
 
 // Adds the line's packet, if it has one. The first line with any content may be a heading instead.
-fn take_line(edit loaded: Trace, line: [u8], edit is_at_top: Bool) {
+// Returns whether it was a doubtful one.
+fn take_line(edit loaded: Trace, line: [u8], edit is_at_top: Bool) -> Bool {
   claim succeeds
     == (is_allowed(line, old is_at_top) and form_a_trace(old loaded.packets + packets_on(line)))
   claim if succeeds {
@@ -97,11 +105,12 @@ fn take_line(edit loaded: Trace, line: [u8], edit is_at_top: Bool) {
   proof a_packet_is_no_heading(content_of(line))
   if is_at_top {
     content = read_content(line)
-    if content.is_empty() { return }
+    if content.is_empty() { return false }
 
     is_at_top = false
-    if is_heading(content) { return }
+    if is_heading(content) { return is_doubtful(content) }
   }
 
   loaded.add_line(line)
+  false
 }

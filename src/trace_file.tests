@@ -4,7 +4,7 @@ with Fs, Disk, FileInfo, FileControl = FakeDisk.new()
 
 fn read_back(contents: Str) -> List<Packet> {
   Fs.files["link.csv"] = copy contents.bytes
-  read("link.csv").packets
+  read("link.csv").trace.packets
 }
 
 const two_packets: List<Packet> = [Packet { time: 0, size: 64 }, Packet { time: 5, size: 1500 }]
@@ -89,7 +89,7 @@ test "a disk that fails never gives part of a trace" {
   for time in 0..3000 { contents.add("{time} 1500\n") }
   Fs.files["link.csv"] = contents.into_bytes()
   simulate(() => {
-    loaded = read("link.csv") catch io.Error(_) { return }
+    loaded = read("link.csv").trace catch io.Error(_) { return }
     expect (loaded.packets.size, loaded.total_bytes) == (3000, 4_500_000)
   })
 }
