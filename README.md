@@ -84,6 +84,9 @@ define.
   only tested, and goes by its size and modification time.
 - A file with one of the spreadsheet's errors that are listed above never loads.
 - A heading that's accepted changes nothing: the trace has the same packets as it would without it.
+- In a file that loads, a line with a digit outside its comment is either a packet, or the line that
+  the notice is given for. Only a heading with a digit is picked for the notice. Printing the notice
+  is only tested.
 - A correctly written packet is never taken for a heading. Nor is a line of ASCII that has a digit
   and no letter, such as `0.5,1500`.
 - Every file that's named has a trace of its own, and no two traces have the same name. Files with

@@ -30,6 +30,11 @@ fn load_trace(file: cli.File) -> Trace {
 
   claim succeeds == any trace_file.read(_) returned found { not found.trace.packets.is_empty() }
 
+  // A line that may have been a packet gets its notice.
+  claim after trace_file.read(_) returned found {
+    if found.doubtful_line is some(number) { warn_of_heading(file, number) called }
+  }
+
   loaded = trace_file.read(file.path()) catch e {
     fail LoadError {
       message: match e {

@@ -5,12 +5,14 @@ import io
 import system
 import ./heading { is_doubtful, is_heading }
 import ./heading_format {
-  columns_in, has_digits, has_letters, is_digit, is_letter, reads_as_heading, reads_as_name,
+  as_ascii, columns_in, has_digits, has_letters, is_digit, is_letter, reads_as_heading,
+  reads_as_name,
 }
 import ./trace { Packet, Problem, Trace, read_content }
 import ./trace_format {
   are_valid_from_top, are_valid_lines, content_of, is_empty_line, is_heading_line, form_a_trace,
-  is_valid_file, is_valid_line, packet_in, packets_on, lines_of, packets_of,
+  is_valid_file, is_valid_line, packet_in, packets_on, lines_of, packets_of, doubtful_line_in,
+  is_doubtful_line,
 }
 
 // `doubtful_line` is the number of a line that was taken as a heading, but may have been a packet.
@@ -30,6 +32,13 @@ pub fn read(path: Path) -> Loaded {
   claim every contents: List<u8> {
     if succeeds and io.holds(path.display(), contents) {
       is_valid_file(contents) and result.trace.packets == packets_of(lines_of(contents))
+    }
+  }
+
+  // A heading with a digit is reported, by its line's number, and no other line is.
+  claim every contents: List<u8> {
+    if succeeds and io.holds(path.display(), contents) {
+      result.doubtful_line == doubtful_line_in(lines_of(contents), 1)
     }
   }
 
@@ -56,6 +65,18 @@ pub fn read(path: Path) -> Loaded {
       }
     }
 
+    invariant if is_at_top { doubtful_line is none }
+    invariant every contents: List<u8> {
+      if io.holds(path.display(), contents) {
+        doubtful_line_in(lines_of(contents), 1)
+          == if is_at_top {
+            doubtful_line_from(contents, input.position(), number)
+          } else {
+            doubtful_line
+          }
+      }
+    }
+
     is_last = input.fill(searched + 1) == searched
     searched += input.buffered()[searched..].find_or_end('\n')
     if searched == input.buffered().size and not is_last { continue }
@@ -73,6 +94,14 @@ pub fn read(path: Path) -> Loaded {
       }
     } by {
       one_more_line(contents, input.position(), loaded.packets, is_at_top, line, is_last)
+    }
+
+    prove every contents: List<u8> {
+      if io.holds(path.display(), contents) {
+        follows_at_top(contents, input.position(), number, line, is_last)
+      }
+    } by {
+      one_more_at_top(contents, input.position(), number, line, is_last)
     }
 
     is_in_doubt = take_line(edit loaded, line, edit is_at_top) catch problem {
@@ -100,6 +129,7 @@ fn take_line(edit loaded: Trace, line: [u8], edit is_at_top: Bool) -> Bool {
   claim if succeeds {
     loaded.packets == old loaded.packets + packets_on(line)
       and is_at_top == (old is_at_top and is_empty_line(line))
+      and result == (old is_at_top and is_doubtful_line(line))
   }
 
   proof a_packet_is_no_heading(content_of(line))

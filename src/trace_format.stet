@@ -1,5 +1,5 @@
 // What the text of a trace means, for the claims about reading one. None of this is built.
-import ./heading_format { reads_as_heading }
+import ./heading_format { as_ascii, has_digits, reads_as_heading }
 import ./trace { Packet }
 
 const digits = ascii_set("0123456789")
@@ -58,6 +58,10 @@ pub spec fn is_heading_line(line: [u8]) -> Bool {
   not may_hide_packet(line) and content_of(line).size > 0 and reads_as_heading(content_of(line))
 }
 
+pub spec fn is_doubtful_line(line: [u8]) -> Bool {
+  is_heading_line(line) and has_digits(as_ascii(content_of(line)))
+}
+
 // The line's packet, if it has one.
 pub spec fn packets_on(line: [u8]) -> [Packet] {
   if packet_in(content_of(line)) is some(packet) { [packet] } else { [] }
@@ -90,4 +94,14 @@ pub spec fn are_valid_from_top(lines: [List<u8>]) -> Bool {
 
 pub spec fn is_valid_file(contents: [u8]) -> Bool {
   are_valid_from_top(lines_of(contents)) and form_a_trace(packets_of(lines_of(contents)))
+}
+
+// The number of the heading's line, if there's one and it has a digit. `number` is the first
+// line's.
+pub spec fn doubtful_line_in(lines: [List<u8>], number: Int) -> Int? {
+  decreases lines.size
+
+  first = lines.first() else return none
+  if is_empty_line(first) { return doubtful_line_in(lines[1..], number + 1) }
+  if is_doubtful_line(first) { number } else { none }
 }

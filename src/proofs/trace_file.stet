@@ -73,3 +73,32 @@ proof fn one_more_line(
   first_line(line, rest, is_at_top)
   start_of_a_trace(packets + packets_on(line), packets_of(rest))
 }
+
+// The doubtful line, if all the lines before this position are blank or comments.
+spec fn doubtful_line_from(contents: [u8], position: Int, number: Int) -> Int? {
+  opaque
+  if not 0 <= position <= contents.size { return none }
+  doubtful_line_in(contents[position..].parts('\n'), number)
+}
+
+spec fn follows_at_top(
+  contents: [u8],
+  position: Int,
+  number: Int,
+  line: [u8],
+  is_last: Bool,
+) -> Bool {
+  found = doubtful_line_from(contents, position, number)
+  if is_doubtful_line(line) { return found == number }
+  if is_last or not is_empty_line(line) { return found is none }
+  found == doubtful_line_from(contents, position + line.size + 1, number + 1)
+}
+
+proof fn one_more_at_top(contents: [u8], position: Int, number: Int, line: [u8], is_last: Bool) {
+  require is_line_at(contents, position, line, is_last)
+  claim follows_at_top(contents, position, number, line, is_last)
+
+  rest = if is_last { [] } else { contents[position + line.size + 1..].parts('\n') }
+  prove contents[position..].parts('\n') == [line] + rest
+  prove ([line] + rest)[1..] == rest
+}
