@@ -3,6 +3,7 @@
 import os
 import pty
 import signal
+import termios
 import time
 
 PACKETS = 500_000
@@ -110,6 +111,46 @@ def the_prompt_stays_when_answers_go_to_a_file():
         assert answers.read().endswith(REPORT.replace(b"\r", b""))
 
 
+def an_answer_that_cannot_be_written_ends_the_session(term):
+    # The limit is in blocks of 512 bytes. The shell stays, so that the terminal can be looked at.
+    shell = Session('ulimit -f 2; "$PROGRAM" steady.txt > cut; echo "code $?"; read line', term)
+    if term != "dumb":
+        shell.press(b"", b"rate>")
+    shell.press(b"1 Gbit/s\r", b"burst: standard output: ")
+    assert shell.press(b"", b"code 101") == b"it's too large\r\n"
+
+    modes = termios.ECHO | termios.ICANON | termios.ISIG
+    assert termios.tcgetattr(shell.terminal)[3] & modes == modes
+    shell.quit()
+
+
+def start_a_list_through(tee):
+    """The shell outlives Ctrl-C, and shows the program's exit code."""
+    job = f'{{ trap : INT; "$PROGRAM" steady.txt; echo "code $?" >&2; }} | {tee} log'
+    shell = Session(f"trap : INT; {job}; sleep 1")
+    shell.press(b"1 Gbit/s\r", b"drops 500000 of 500000 packets")
+    return shell
+
+
+def no_command_is_taken_after_one_that_a_dead_tee_lost():
+    shell = start_a_list_through("tee")
+    shell.press(b"\x03", INTERRUPTED)
+    time.sleep(0.5)
+    assert b"burst:" not in shell.press(b"traces\rnonsense\r", b"code 141")
+    os.waitpid(shell.pid, 0)
+
+
+def the_session_goes_on_if_tee_outlives_ctrl_c():
+    summary = b"steady: 500,000 packets, 750,000,000 bytes over 499,999,000 us"
+    shell = start_a_list_through("tee -i")
+    shell.press(b"\x03", INTERRUPTED)
+    shell.press(b"traces\r", summary)
+    shell.press(b"quit\r", b"code 0")
+    os.waitpid(shell.pid, 0)
+    with open("log", "rb") as log:
+        assert log.read().endswith(INTERRUPTED + b"\n" + summary + b"\n")
+
+
 with open("link.txt", "w") as trace:
     trace.write("0 1500\n100 1500\n")
 
@@ -122,7 +163,10 @@ ctrl_c_stops_a_list_on_a_dumb_terminal()
 ctrl_c_ends_piped_commands_with_a_notice()
 the_notice_outlives_a_relay_that_ctrl_c_ends()
 the_prompt_stays_when_answers_go_to_a_file()
+no_command_is_taken_after_one_that_a_dead_tee_lost()
+the_session_goes_on_if_tee_outlives_ctrl_c()
 for term in ["xterm", "dumb"]:
+    an_answer_that_cannot_be_written_ends_the_session(term)
     for errors in ["", "2>&1", "2> errors"]:
         for output in ["", f"| {RELAY}"]:
             each_line_starts_at_the_margin(f"{errors} {output}", term)
