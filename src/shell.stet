@@ -51,6 +51,10 @@ fn Shell.run_prompt(self) {
     after read_line returned :text(_) { Shell.answer called }
   }
 
+  // No line is read once an answer couldn't be written. `Console` would hide that it couldn't.
+  claim before read_line(_, _) { io.write_stdout never failed }
+  claim never uses Console except [io.write_stdout, read_line]
+
   names = @traces.keys()
   var input = prompt.Input.new("rate> ", [])
   loop {
@@ -107,6 +111,10 @@ fn Shell.run_lines(self) -> u8 {
   claim before io.Reader.read_line(_, _) {
     after io.Reader.read_line returned some(_) { Shell.answer called or command.parse failed _ }
   }
+
+  // No line is read once an answer couldn't be written.
+  claim before io.Reader.read_line(_, _) { io.write_stdout never failed }
+  claim never uses Console except [io.write_stdout]
 
   names = @traces.keys()
   var input = io.stdin(), line_number = 0, exit_code: u8 = 0
