@@ -17,6 +17,7 @@ None.
 11. A trace with a heading gets the same answers as that trace without it.
 12. A line that's a packet is never taken for a heading, so a trace with no heading keeps all its packets.
 13. A line with a digit is never passed over without my being told, unless its digits are in a comment.
+14. Once an answer can't be written, the program takes no further command.
 
 ## Other rules
 - The bucket is full when a trace starts, and a dropped packet takes no tokens. So one drop can let the packets after it through.
@@ -35,8 +36,8 @@ None.
 - If the rate that `burst` finds is 0 bit/s, it lists no drops. If no rate below 2^64 passes, it only gives the smallest burst that passes at some such rate.
 - Every drop is listed, however many there are. After more than 20, the answer is repeated: its first line, or for `check` its first two. Drops don't change the exit code.
 - A count of one is singular, and no line of `help` is over 80 columns. A trace may be named `burst` or `check`.
-- If the commands are typed, Ctrl-C stops an answer and the session goes on. If they come from a pipe or a file, it ends the program as a failure, and the line that says that an answer is incomplete goes to standard error. A program that was started with Ctrl-C ignored, as a script's background job is, goes on ignoring it with piped commands.
+- If the commands are typed, Ctrl-C stops an answer and the session goes on, so long as its answers can still be written. If they come from a pipe or a file, it ends the program as a failure, and the line that says that an answer is incomplete goes to standard error. A program that was started with Ctrl-C ignored, as a script's background job is, goes on ignoring it with piped commands.
 - If typed commands are answered into a pipe, that line goes to standard error too, since Ctrl-C also ends a program such as `tee`.
-- If the answer to a piped command can't be written, the program says why and exits at once with 101. If its reader has left, as `head` does, it ends quietly.
+- If Ctrl-C cuts a typed answer short and the line that says so can't be written, it goes to standard error, and the program ends as it does for any answer that can't be written.
 - History lasts for one session. Nothing is written to disk.
 - There's no prompt if the commands come from a pipe, the terminal is dumb, or the answers go to neither a terminal nor a file, as with `| tee log`. Then a malformed line is reported with its number, the later lines are still answered, and the exit code is 1.

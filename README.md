@@ -57,6 +57,10 @@ Build it with `stet build`, and name one or more traces:
       echo '80 kbit/s' | tmp/main traces/voice.txt
 
 - **To a pipe,** as with `| tee log`, it reads plain lines, with no prompt, history or completion.
+  Use `| tee -i log`, which outlives Ctrl-C. A plain `tee` ends at Ctrl-C, and so does the session,
+  either then or at the next answer.
+- **If an answer can't be written,** the program says why and exits at once with 101, whether the
+  command was typed or piped. If its reader has left, as `head` does, it ends quietly with 141.
 
 ## What's proved
 **The calculation.** These hold for every loaded trace, rate and size, against the policer that
@@ -112,13 +116,15 @@ digits, such as `1:time,2:bytes`, are refused until you add a `#`.
 - Its lines give the trace's name, and exactly the rate, burst and counts that were typed or found.
   Then there's a row for each drop, in order, with its packet's number, time and size and its exact
   shortfall. None is left out unless the report is stopped.
-- The proof ends where a line is handed over to be printed.
+- That proof ends where a line is handed over to be printed.
+- Once a write of an answer has failed, no further command is read.
 
 ## What's only tested
 - Getting a command's line from the terminal or a pipe, and putting a report's lines on the screen.
 - That a session goes on until `quit` or the end of its input.
 - The prompt: history, completion, marking a mistake and refusing Enter.
 - Ctrl-C, and the line that says that an answer is incomplete.
+- The message and the exit code when an answer can't be written, and the terminal's state then.
 - The columns' headings and widths, the choice of unit for a printed rate, the order of the reports,
   and repeating the answer after a long list.
 - The commands `traces`, `help` and `quit`, and errors' wording, line numbers and exit codes.

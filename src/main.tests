@@ -762,6 +762,18 @@ test "a dumb terminal gets plain lines" with scenarios {
   })
 }
 
+test "a typed session ends quietly at the first answer that nobody reads" with scenarios {
+  line = each("10 Mbit/s", "burst 4 kB", "check 1 bps 1 B", "traces", "help")
+  with_traces(() => {
+    shell = start_command("voice.txt", has_piped_output: true, has_terminal: true)
+    expect becomes_true(1s, () => shell.stdout().contains("type help."))
+    shell.close_output()
+    shell.type_text("{line}\r")
+    expect shell.wait_for_exit(1s) == 141
+    expect not shell.terminal_output().contains("burst:")
+  })
+}
+
 test "piped rates are read even when there's a terminal" with scenarios {
   with_traces(() => {
     shell = start_command(

@@ -1,5 +1,6 @@
 // Ctrl-C and output when the commands come from a pipe or a file. Ctrl-C then ends the program, as
 // it does any other in a pipeline, but not before it can say that an answer is incomplete.
+// Typed commands end the program in the same way when their answer can't be written.
 import io
 import sockets { Signals }
 import system
@@ -9,7 +10,7 @@ pub data Canceled {}
 
 // Ctrl-C may also end the program that reads the answers, and its pipe can close first. This is how
 // long to wait for the signal then.
-const signal_delay = 100ms
+pub const signal_delay = 100ms
 
 // Runs the session, and cancels it at Ctrl-C. The program then ends by that signal.
 //
@@ -44,7 +45,7 @@ fn is_ctrl_c_ignored() -> Bool {
 }
 
 // A pipe takes this much whole or not at all, so Ctrl-C doesn't leave half a row in it.
-const batch_bytes = 4096
+pub const batch_bytes = 4096
 
 const check_interval = 100ms
 
@@ -81,13 +82,16 @@ pub fn Batch.finish(self) {
 fn write(lines: Str) {
   io.write_stdout(lines) catch e {
     if tasks.sleep(signal_delay) is not :woke { fail Canceled {} }
-
-    // Otherwise the program ends with the code that a print would give it.
-    if e.reason is not :closed {
-      tasks.quit(io.report(101, "burst: {system.unquoted_line(e.unquoted())}"))
-    }
-
-    Signals.exit_with_signal(:pipe)
-    tasks.quit(1)
+    quit_for_lost_output(e)
   }
+}
+
+// Ends the program with the code that a print would give it, whether commands are piped or typed.
+pub fn quit_for_lost_output(error: io.Error) -> never {
+  if error.reason is not :closed {
+    tasks.quit(io.report(101, "burst: {system.unquoted_line(error.unquoted())}"))
+  }
+
+  Signals.exit_with_signal(:pipe)
+  tasks.quit(1)
 }

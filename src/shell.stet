@@ -138,13 +138,24 @@ const interrupted = "Interrupted, so this answer is incomplete."
 // A list can have millions of lines, so Ctrl-C stops it and keeps the session. But if nobody is
 // typing the commands, Ctrl-C ends the program, as it does any other in a pipeline.
 fn Shell.print_answer(self, typed: Command) -> Next {
+  claim if result is :carry_on { io.write_stdout never failed }
+
   if not Terminal.is_terminal(:input) { return @print_piped_answer(typed) }
 
+  // A write for each line would be slow, so only a terminal gets them one at a time.
+  batch_bytes = if Terminal.is_terminal(:output) { 0 } else { pipeline.batch_bytes }
   sockets.receive_signals([:int], ctrl_c => {
-    @answer(typed, line => print_and_check(line, ctrl_c)) catch Canceled(_) {
-      // Ctrl-C also ends a relay such as tee, and then nothing would show what's printed.
-      if is_output_relayed() { warn_interrupted() }
-      Console.print("\n{interrupted}")
+    var pending = ""
+    {
+      next = @answer(typed, line => {
+        pending.add("{line}\n")
+        write_and_check(edit pending, batch_bytes, ctrl_c)
+      })
+
+      write_and_check(edit pending, 0, ctrl_c)
+      next
+    } catch Canceled(_) {
+      write_interrupted(pending)
       Next.carry_on
     }
   })
@@ -169,10 +180,31 @@ fn warn_interrupted() {
   io.print_error(if Terminal.is_terminal(:error) { "\n{interrupted}" } else { interrupted })
 }
 
+// Writes the pending lines if they have more than this many bytes, and fails after a Ctrl-C.
+//
 // Even the last line is checked, since at Ctrl-C a terminal throws away what it hasn't shown yet.
-fn print_and_check(line: Str, ctrl_c: sockets.SignalQueue) {
-  Console.print(line)
+fn write_and_check(edit pending: Text, batch_bytes: Int, ctrl_c: sockets.SignalQueue) {
+  if pending.size > batch_bytes {
+    io.write_stdout(pending) catch e {
+      if ctrl_c.next(wait: pipeline.signal_delay) is not none { warn_interrupted() }
+      pipeline.quit_for_lost_output(e)
+    }
+
+    pending.clear()
+  }
+
   if ctrl_c.next(wait: 0s) is not none { fail Canceled {} }
+}
+
+fn write_interrupted(pending: Str) {
+  // Ctrl-C also ends a relay such as tee, and then nothing would show what's printed.
+  is_relayed = is_output_relayed()
+  if is_relayed { warn_interrupted() }
+
+  io.write_stdout("{pending}\n{interrupted}\n") catch e {
+    if not is_relayed { warn_interrupted() }
+    pipeline.quit_for_lost_output(e)
+  }
 }
 
 fn Shell.answer<E>(self, typed: Command, print: fn(Str) fails E) -> Next {

@@ -4,16 +4,19 @@ import ./trace { Packet }
 // A terminal whose user presses Ctrl-C while the line with this number is being printed.
 type Screen { ctrl_c_at: Int = 0, lines: List<Text> = [] }
 
-Screen is Console {
-  fn print(edit self, line: Str) {
-    @lines.push(line)
+Screen is Stdout {
+  fn write_unbuffered(edit self, data: [u8], _more_ms: Int) -> Stdout.write_unbuffered {
+    @lines.push(data.utf8_lossy().strip_suffix("\n") else panic("a line wasn't ended"))
     if @lines.size == @ctrl_c_at { Signals.after(0s, :int) }
+    :done
   }
 
-  fn line(edit self, _line: LogLine) { panic("the shell only calls print") }
+  fn write(edit self, _data: [u8]) { panic("an answer is never buffered") }
+
+  fn flush(edit self) -> Stdout.flush { :done }
 }
 
-with Signals = sockets.FakeSignals.new(), Terminal = FakeTerminal.new(), Console = Screen {}
+with Signals = sockets.FakeSignals.new(), Terminal = FakeTerminal.new(), Stdout = Screen {}
 
 // Each trace has this many packets, and drops them all at 1 Gbit/s.
 fn shell_with(counts: [Int]) -> Shell {
@@ -32,9 +35,9 @@ const incomplete = "\nInterrupted, so this answer is incomplete."
 
 // At Ctrl-C a terminal throws away what it hasn't shown yet, which can be hundreds of rows.
 test "Ctrl-C during an answer's last line says that it's incomplete" {
-  Console.ctrl_c_at = 5
+  Stdout.ctrl_c_at = 5
   expect shell_with([2]).print_answer(every_drop) == :carry_on
-  expect Console.lines[5..] == [incomplete]
+  expect Stdout.lines[5..] == [incomplete]
 }
 
 type Count = Int where 1 <= it <= 30
@@ -46,15 +49,15 @@ test "Ctrl-C at any line stops the answer there, and says so" (counts: Counts, t
   _ = shell.answer(typed, line => whole.push(line))
 
   for shown in 1..=whole.size {
-    Console.lines = []
-    Console.ctrl_c_at = shown
+    Stdout.lines = []
+    Stdout.ctrl_c_at = shown
     expect shell.print_answer(typed) == :carry_on
-    expect Console.lines == whole[..shown] + [incomplete]
+    expect Stdout.lines == whole[..shown] + [incomplete]
   }
 
   // It doesn't affect the next answer.
-  Console.lines = []
-  Console.ctrl_c_at = 0
+  Stdout.lines = []
+  Stdout.ctrl_c_at = 0
   _ = shell.print_answer(typed)
-  expect Console.lines == whole
+  expect Stdout.lines == whole
 }

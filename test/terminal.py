@@ -148,7 +148,10 @@ def the_session_goes_on_if_tee_outlives_ctrl_c():
     shell.press(b"quit\r", b"code 0")
     os.waitpid(shell.pid, 0)
     with open("log", "rb") as log:
-        assert log.read().endswith(INTERRUPTED + b"\n" + summary + b"\n")
+        lines = log.read().splitlines()
+    assert lines[-3:] == [b"", INTERRUPTED, summary]
+    for i, row in enumerate(lines[5:-3]):
+        assert row.split() == [b"%d" % (i + 1), b"%d" % (i * 1000), b"1500", b"1"]
 
 
 with open("link.txt", "w") as trace:
