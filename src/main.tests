@@ -421,6 +421,24 @@ test "a line with a digit is a packet, is refused or gets the notice" (
   })
 }
 
+fn expect_heading_with_notice(names: [u8]) {
+  with_samples(() => {
+    write_file("export.csv", concat([names, "\n", export_packets]))
+    expect answers("10 Mbit/s", "export.csv", notice("export.csv", 1))[0]
+      == "export at 10 Mbit/s needs a burst of 4244 bytes."
+  })
+}
+
+test "a heading may have a comma inside a name" with scenarios {
+  expect_heading_with_notice(
+    each(
+      `"Time (µs since Jan 1, 1970)","Length"`,
+      `"Time (us)","Bytes (ports 1,2)"`,
+      "time_us,bytes[0,1]",
+    )
+  )
+}
+
 const error_value = "a spreadsheet's error value is in place of the time"
 
 test "a row with a spreadsheet's error is refused" with scenarios {
