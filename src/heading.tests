@@ -29,6 +29,30 @@ test "a heading may be in any language, and needn't be UTF-8" {
   expect is_heading([0xca, 0xb1, 0xbc, 0xe4, ',', 0xd7, 0xd6, 0xbd, 0xda])  // GBK
 }
 
+table Wrapping | opening: Str | closing: Str {
+  quotes       | "\""         | "\""
+  round        | "("          | ")"
+  square       | "["          | "]"
+  nested       | "([1]"       | "(2),3)"
+  quoted_round | "\"("        | "\""
+}
+
+// A name, and then a list of numbers in quotes or brackets.
+data Name { wrapping: Wrapping, numbers: List<u16>, has_spaces: Bool }
+
+fn Name.text(self) -> Text {
+  list = @numbers.map(number => "{number}").join(if @has_spaces { ", " } else { "," })
+  "ports{@wrapping.opening}{list}{@wrapping.closing}"
+}
+
+test "a comma in quotes or brackets is part of a name, and no other is" (
+  first: Name,
+  second: Name,
+) {
+  expect is_heading("{first.text()},{second.text()}")
+  expect not is_heading("{first.text()},1500,{second.text()}")
+}
+
 test "numbers that a packet can't have aren't a heading" {
   expect not is_heading(
     each("0,0", "-5,64", "+5 64", "0.5,1500", "18446744073709551616,64", "1e3,1e3", "0x0 0x5dc")
