@@ -4,7 +4,7 @@ must not panic
 import unicode
 import ./heading_format {
   as_ascii, columns_in, opens_with_two_numbers, reads_as_heading, reads_as_name, has_letters,
-  has_digits,
+  has_digits, is_quoted_at, open_brackets_at, names_columns, with_names_whole,
 }
 
 const letters = ascii_set_where(c => c is 'a'..='z' | 'A'..='Z')
@@ -21,8 +21,8 @@ pub fn is_heading(content: [u8]) -> Bool {
   text = in_ascii(content)
   if not has_digit(text) { return true }
 
-  columns = columns_of(text)
-  columns.any(is_name) and not columns.any(is_number) and not starts_with_two_numbers(text)
+  // Either reading will do, since `"time,size" 1` only has names if it's cut at every comma.
+  has_names(text) or has_names(hide_inner_commas(text))
 }
 
 // No rule can always tell a heading that has a digit from a damaged packet, such as "O,15OO".
@@ -49,6 +49,39 @@ fn in_ascii(content: [u8]) -> List<u8> {
       '?'
     }
   })
+}
+
+// Writes "?" for each comma that's in quotes or brackets. One that's never closed hides nothing.
+fn hide_inner_commas(text: [u8]) -> List<u8> {
+  claim result == with_names_whole(text)
+
+  last_quote = text.find_last('"') else 0
+  last_closing = text.find_last_where(byte => byte is ')' | ']') else 0
+  var hidden = copy text, is_quoted = false, depth = 0
+  for at, byte in text {
+    invariant is_quoted == is_quoted_at(text, at) and depth == open_brackets_at(text, at)
+    invariant 0 <= depth <= at and hidden.size == text.size
+    invariant every i in 0..text.size {
+      hidden[i] == if i < at { with_names_whole(text)[i] } else { text[i] }
+    }
+
+    match byte {
+      '"' => is_quoted = not is_quoted and at < last_quote
+      '(' | '[' if not is_quoted => depth += 1
+      ')' | ']' if not is_quoted and depth > 0 => depth -= 1
+      ',' if is_quoted or (depth > 0 and at < last_closing) => hidden[at] = '?'
+      else => {}
+    }
+  }
+
+  hidden
+}
+
+fn has_names(text: [u8]) -> Bool {
+  claim result == names_columns(text)
+
+  columns = columns_of(text)
+  columns.any(is_name) and not columns.any(is_number) and not starts_with_two_numbers(text)
 }
 
 // A name may have spaces, as "Port 7 arrivals" does, so only the first is sure to end a column.

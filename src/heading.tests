@@ -53,6 +53,20 @@ test "a comma in quotes or brackets is part of a name, and no other is" (
   expect not is_heading("{first.text()},1500,{second.text()}")
 }
 
+test "an inner comma may follow a number, or be the only one" {
+  expect is_heading(each(`"1,000 us ticks",bytes`, "time bytes[0,1]", "time,bytes [0,1)"))
+}
+
+test "a heading that loads if it's cut at every comma isn't refused for its quotes" {
+  expect is_heading(each(`"time,size" 1`, "1 (time,size)", `"1st time,size"`))
+}
+
+test "quotes and brackets don't make a heading of a packet" {
+  expect not is_heading(
+    each(`"0,1500"`, "(0,1500)", "[0, 1500]", `"0,15OO"`, `NaN "1,500"`, `"O,1500`, "t(us,1500")
+  )
+}
+
 test "numbers that a packet can't have aren't a heading" {
   expect not is_heading(
     each("0,0", "-5,64", "+5 64", "0.5,1500", "18446744073709551616,64", "1e3,1e3", "0x0 0x5dc")

@@ -49,10 +49,43 @@ pub spec fn opens_with_two_numbers(text: [u8]) -> Bool {
   reads_as_number(text[..gap_start]) and reads_as_number(rest[..rest.find_in_or_end(gap_bytes)])
 }
 
+pub spec fn names_columns(text: [u8]) -> Bool {
+  (any column in columns_in(text) { reads_as_name(column) })
+    and (every column in columns_in(text) { not reads_as_number(column) })
+    and not opens_with_two_numbers(text)
+}
+
+// Whether the place just before this byte is between a pair of double quotes.
+pub spec fn is_quoted_at(text: [u8], at: Int) -> Bool {
+  0 <= at <= text.size and text[..at].count_of('"') % 2 == 1 and text[at..].has('"')
+}
+
+// A bracket doesn't count if it's in quotes. Either kind closes the other, as in "[0,1)".
+pub spec fn open_brackets_at(text: [u8], at: Int) -> Int {
+  decreases at
+
+  if not 0 < at <= text.size { return 0 }
+  before = open_brackets_at(text, at - 1)
+  if is_quoted_at(text, at - 1) { return before }
+  match text[at - 1] {
+    '(' | '[' => before + 1
+    ')' | ']' => max(before - 1, 0)
+    else => before
+  }
+}
+
+spec fn is_enclosed_at(text: [u8], at: Int) -> Bool {
+  is_quoted_at(text, at)
+    or (open_brackets_at(text, at) > 0 and any i in at..text.size { text[i] is ')' | ']' })
+}
+
+// A comma in quotes or brackets is part of a name, like any other sign.
+pub spec fn with_names_whole(text: [u8]) -> [u8] {
+  range_list(0, text.size)
+    .map(at => if text[at] == ',' and is_enclosed_at(text, at) { '?' } else { text[at] })
+}
+
 pub spec fn reads_as_heading(content: [u8]) -> Bool {
   text = as_ascii(content)
-  not has_digits(text)
-    or ((any column in columns_in(text) { reads_as_name(column) })
-      and (every column in columns_in(text) { not reads_as_number(column) })
-      and not opens_with_two_numbers(text))
+  not has_digits(text) or names_columns(text) or names_columns(with_names_whole(text))
 }

@@ -6,7 +6,7 @@ import system
 import ./heading { is_doubtful, is_heading }
 import ./heading_format {
   as_ascii, columns_in, has_digits, has_letters, is_digit, is_letter, reads_as_heading,
-  reads_as_name,
+  reads_as_name, names_columns, with_names_whole,
 }
 import ./trace { Packet, Problem, Trace, read_content }
 import ./trace_format {

@@ -3,6 +3,12 @@ part of trace_file
 
 proof fn a_packet_is_no_heading(content: [u8]) {
   claim if packet_in(content) is not none { not reads_as_heading(content) }
+
+  if packet_in(content) is not none {
+    prove every byte in content { is_digit(byte) or byte is ' ' | '\t' | ',' }
+    prove has_digits(content)
+    numbers_are_no_heading(content)
+  }
 }
 
 // No mistake in a packet's digits, signs or separators can get it passed over.
@@ -11,10 +17,18 @@ pub proof fn numbers_are_no_heading(content: [u8]) {
   claim if not has_letters(content) and has_digits(content) { not reads_as_heading(content) }
 
   if not has_letters(content) {
-    prove every column in columns_in(content) { not reads_as_name(column) } by {
-      no_letters_in_parts(content, byte => byte == ',')
-      no_letters_in_parts(column, byte => not is_letter(byte) and not is_digit(byte))
-    }
+    names_need_letters(content)
+    names_need_letters(with_names_whole(content))
+  }
+}
+
+proof fn names_need_letters(text: [u8]) {
+  require not has_letters(text)
+  claim not names_columns(text)
+
+  prove every column in columns_in(text) { not reads_as_name(column) } by {
+    no_letters_in_parts(text, byte => byte == ',')
+    no_letters_in_parts(column, byte => not is_letter(byte) and not is_digit(byte))
   }
 }
 
