@@ -439,6 +439,13 @@ test "a heading may have a comma inside a name" with scenarios {
   )
 }
 
+test "a heading with a digit may be in any encoding" with scenarios {
+  gbk: List<u8> = [0xc1, 0xd0]                                         // 列
+  windows_1251: List<u8> = [0xd1, 0xf2, 0xee, 0xeb, 0xe1, 0xe5, 0xf6]  // Столбец
+  column = each(gbk, windows_1251)
+  expect_heading_with_notice(concat([column, "1,", column, "2"]))
+}
+
 const error_value = "a spreadsheet's error value is in place of the time"
 
 test "a row with a spreadsheet's error is refused" with scenarios {
