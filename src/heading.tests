@@ -67,6 +67,26 @@ test "quotes and brackets don't make a heading of a packet" {
   )
 }
 
+table Mark | byte: u8 {
+  letter   | 'x'
+  digit    | '1'
+  comma    | ','
+  space    | ' '
+  quote    | '"'
+  sign     | '_'
+}
+
+// One of these is never UTF-8 among ASCII, or among more of itself.
+type StrayByte = u8 where it >= 128
+
+test "a heading is still one if its letters are bytes that aren't UTF-8" (
+  marks: List<Mark>,
+  stray: StrayByte,
+) {
+  line = marks.map(mark => mark.byte)
+  if is_heading(line) { expect is_heading(line.replace("x", [stray])) }
+}
+
 test "numbers that a packet can't have aren't a heading" {
   expect not is_heading(
     each("0,0", "-5,64", "+5 64", "0.5,1500", "18446744073709551616,64", "1e3,1e3", "0x0 0x5dc")
