@@ -33,9 +33,9 @@ Build it with `stet build`, and name one or more traces:
   and the burst can come out too small with no warning.
 - **A heading,** such as `time_us,bytes`, may be a trace's first line that isn't blank or a comment.
   It's passed over, in any wording or language, and a comma between double quotes or in round or
-  square brackets is part of a name. **The columns are still the time in whole
-  microseconds and then the size in bytes, whatever the heading calls them.** A line that looks like
-  a mistyped packet, such as `0,15OO` or `time,1500`, is refused. If it's a heading, add a `#`.
+  square brackets is part of a name. A byte that isn't UTF-8 counts as a letter. **The columns are
+  still the time in whole microseconds and then the size in bytes, whatever the heading calls them.**
+  A line that looks like a mistyped packet, such as `0,15OO` or `time,1500`, is refused. If it's a heading, add a `#`.
 - **A heading that has a digit** outside its comment gets a notice on standard error, such as
   `burst: export.csv: line 1 was taken as a heading`. Look at that line: **no rule can always tell a
   heading from a damaged first packet,** such as `O,15OO` or `time size0 1500`, and if it was a packet

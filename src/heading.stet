@@ -4,7 +4,7 @@ must not panic
 import unicode
 import ./heading_format {
   as_ascii, columns_in, opens_with_two_numbers, reads_as_heading, reads_as_name, has_letters,
-  has_digits, is_quoted_at, open_brackets_at, names_columns, with_names_whole,
+  has_digits, is_quoted_at, open_brackets_at, names_columns, with_names_whole, is_ascii_heading,
 }
 
 const letters = ascii_set_where(c => c is 'a'..='z' | 'A'..='Z')
@@ -18,29 +18,38 @@ const separators = ascii_set(" \t,")
 pub fn is_heading(content: [u8]) -> Bool {
   claim result == reads_as_heading(content)
 
-  text = in_ascii(content)
-  if not has_digit(text) { return true }
+  // A byte that isn't UTF-8 counts as a letter. But it may also be a sign between two words, as
+  // Latin-1's no-break space is in "1st seen".
+  passes_as_heading(in_ascii(content, 'a')) or passes_as_heading(in_ascii(content, '?'))
+}
 
-  // Either reading will do, since `"time,size" 1` only has names if it's cut at every comma.
-  has_names(text) or has_names(hide_inner_commas(text))
+fn passes_as_heading(text: [u8]) -> Bool {
+  claim result == is_ascii_heading(text)
+
+  // Either way of cutting it will do, since `"time,size" 1` only has names if every comma counts.
+  not has_digit(text) or has_names(text) or has_names(hide_inner_commas(text))
 }
 
 // No rule can always tell a heading that has a digit from a damaged packet, such as "O,15OO".
 pub fn is_doubtful(heading: [u8]) -> Bool {
-  claim result == has_digits(as_ascii(heading))
+  claim result == has_digits(as_ascii(heading, 'a'))
 
-  has_digit(in_ascii(heading))
+  has_digit(in_ascii(heading, 'a'))
 }
 
 // Writes another language's letters as "a" and its digits as "0", and its other signs as "?".
-fn in_ascii(content: [u8]) -> List<u8> {
-  claim result == as_ascii(content)
+// Bytes that aren't UTF-8 are written as `stray`.
+fn in_ascii(content: [u8], stray: u8) -> List<u8> {
+  claim result == as_ascii(content, stray)
 
   if content.is_ascii() { return copy content }
 
-  content.utf8_lossy().char_list().map(c => {
+  // Decoding marks those bytes with U+FFFD, so one that's really in the text has to go first.
+  content.replace("\u{fffd}", "?").utf8_lossy().char_list().map(c => {
     if Int(c) < 128 {
       u8(Int(c))
+    } else if c == '\u{fffd}' {
+      stray
     } else if unicode.is_letter(c) {
       'a'
     } else if unicode.is_digit(c) {

@@ -67,6 +67,12 @@ test "quotes and brackets don't make a heading of a packet" {
   )
 }
 
+test "a heading isn't refused for a byte between its words that isn't UTF-8" {
+  expect is_heading(concat(["1st", [0xa0], "seen,2nd", [0xa0], "size"]))
+}
+
+test "U+FFFD is UTF-8, and no letter" { expect not is_heading("\u{fffd}0,\u{fffd}1500") }
+
 table Mark | byte: u8 {
   letter   | 'x'
   digit    | '1'

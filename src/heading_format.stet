@@ -23,10 +23,11 @@ pub spec fn stand_in(code: Int) -> u8 {
   if unicode.is_letter(c) { 'a' } else if unicode.is_digit(c) { '0' } else { '?' }
 }
 
-// Letters and digits count alike in every language.
-pub spec fn as_ascii(content: [u8]) -> [u8] {
+// Letters and digits count alike in every language. `stray` stands for bytes that aren't UTF-8.
+pub spec fn as_ascii(content: [u8], stray: u8) -> [u8] {
   if every byte in content { byte < 128 } { return content }
-  utf8_chars(content.utf8_lossy()).map(code => stand_in(code))
+  codes = utf8_chars(content.replace("\u{fffd}", "?").utf8_lossy())
+  codes.map(code => if code == 0xfffd { stray } else { stand_in(code) })
 }
 
 pub spec fn reads_as_number(text: [u8]) -> Bool { has_digits(text) and not has_letters(text) }
@@ -85,7 +86,10 @@ pub spec fn with_names_whole(text: [u8]) -> [u8] {
     .map(at => if text[at] == ',' and is_enclosed_at(text, at) { '?' } else { text[at] })
 }
 
-pub spec fn reads_as_heading(content: [u8]) -> Bool {
-  text = as_ascii(content)
+pub spec fn is_ascii_heading(text: [u8]) -> Bool {
   not has_digits(text) or names_columns(text) or names_columns(with_names_whole(text))
+}
+
+pub spec fn reads_as_heading(content: [u8]) -> Bool {
+  is_ascii_heading(as_ascii(content, 'a')) or is_ascii_heading(as_ascii(content, '?'))
 }

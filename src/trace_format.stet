@@ -59,7 +59,7 @@ pub spec fn is_heading_line(line: [u8]) -> Bool {
 }
 
 pub spec fn is_doubtful_line(line: [u8]) -> Bool {
-  is_heading_line(line) and has_digits(as_ascii(content_of(line)))
+  is_heading_line(line) and has_digits(as_ascii(content_of(line), 'a'))
 }
 
 // The line's packet, if it has one.

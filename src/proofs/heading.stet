@@ -64,7 +64,7 @@ pub proof fn a_heading_changes_nothing(top: [List<u8>], heading: [u8], rest: [Li
 // Whatever counts as a heading, a line with a digit outside its comment is never lost in silence.
 pub proof fn no_digit_is_lost(lines: [List<u8>], number: Int, at: Int) {
   require are_valid_from_top(lines), 0 <= at < lines.size
-  require has_digits(as_ascii(content_of(lines[at])))
+  require has_digits(as_ascii(content_of(lines[at]), 'a'))
   decreases lines.size
   claim packets_on(lines[at]).size == 1 or doubtful_line_in(lines, number) == number + at
 
