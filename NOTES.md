@@ -28,6 +28,7 @@ None.
 - That line is a heading if it has no digit. If it has one, it's cut into columns at its commas, or at its first space if there are none. It's then a bad line, and not a heading, if a column is a number (it has a digit and no letter), if its first two words are numbers, or if no column is a name. A name has a letter before any digit, as in `t0`, or two words with letters, as in `1st_seen`. Letters and digits may be of any language.
 - A line that fails that test gets a second one, in which a comma between double quotes, or in round or square brackets, is part of a name. Brackets nest, either kind closes the other, and those in quotes don't count. A comma needs a closing quote or bracket after it.
 - In both tests, a byte that isn't UTF-8 counts as a letter. A line that passes if such bytes are signs is a heading too, so that none which used to load is refused.
+- Only a line that could be the file's heading gets the advice to put a `#` in front, and not if it's refused for a CR or a spreadsheet's error.
 - Spaces before a spreadsheet's error don't make it a comment. Its word ends at a comma, a space, a tab or the end of the line, and its case matters.
 - A trace's lines end with LF or CR LF. A line with a CR in the middle is a bad one, since a comment could otherwise hide the packets after it.
 - A trace's name is its file's name without the folder or extension, or `unnamed` if that's only spaces. If two would be the same, all the traces go by their paths as given, and if two of those would look the same, each gets its number too, as in `2:link.csv`. Giving the same path twice is refused.

@@ -38,7 +38,7 @@ fn load_trace(file: cli.File) -> Trace {
   loaded = trace_file.read(file.path()) catch e {
     fail LoadError {
       message: match e {
-        BadLine(line) => "{file.text()}: line {line.number}: {line.problem.message}"
+        BadLine(line) => "{file.text()}: {line.message()}"
         io.Error(error) => "{error.unquoted()}"
       },
     }

@@ -342,7 +342,44 @@ test "a heading counts as a line, and excuses no other" with scenarios {
 test "a mistyped first packet isn't passed over as a heading" with scenarios {
   with_samples(() => {
     write_file("export.csv", "O,1500\n100,1500\n205,1500\n")
-    expect_refused("export.csv", "export.csv: line 1: {bad_time}")
+    expect_refused("export.csv", "export.csv: line 1: {bad_time}; {advice}")
+  })
+}
+
+const advice = "put a # in front if the line is a heading"
+const bad_size = "the size must be a whole number of bytes, from 1 to below 2^64"
+const not_two_fields = "expected a time in microseconds and a size in bytes"
+
+test "a first line that looks like a mistyped packet is refused, with advice" with scenarios {
+  (first, reason) = each(
+    (concat(["0,15OO"]), bad_size),
+    (concat([`"0","1500"`]), bad_time),
+    (concat([`"0,1500"`]), bad_time),
+    (concat(["(0,1500)"]), bad_time),
+    (concat(["time,size0,1500"]), not_two_fields),
+    (concat(["1st,2nd"]), bad_time),
+    (concat([[0xa0], "0,1500"]), bad_time),
+  )
+
+  with_samples(() => {
+    write_file("export.csv", concat([first, "\n", export_packets]))
+    expect_refused("export.csv", "export.csv: line 1: {reason}; {advice}")
+
+    write_file("export.csv", concat(["#", first, "\n", export_packets]))
+    expect answers("traces", "export.csv") == ["export: 3 packets, 4,500 bytes over 205 us"]
+  })
+}
+
+test "no other error speaks of a heading" with scenarios {
+  (contents, reason) = each(
+    ("0,1500\n0,15OO\n", "line 2: {bad_size}"),
+    ("time,size\n0,15OO\n", "line 2: {bad_size}"),
+    ("time,size\r0,1500\r", "line 1: a line must end with LF or CR LF, and not with CR alone"),
+  )
+
+  with_samples(() => {
+    write_file("export.csv", contents)
+    expect_refused("export.csv", "export.csv: {reason}")
   })
 }
 

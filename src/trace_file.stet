@@ -18,7 +18,14 @@ import ./trace_format {
 // `doubtful_line` is the number of a line that was taken as a heading, but may have been a packet.
 pub data Loaded { trace: Trace, doubtful_line: Int? }
 
-pub data BadLine { number: Int, problem: Problem }
+// `is_first` is whether the lines above it are all blank or comments.
+pub data BadLine { number: Int, problem: Problem, is_first: Bool }
+
+pub fn BadLine.message(self) -> Text {
+  may_be_heading = @is_first and @problem is :not_two_fields | :bad_time | :bad_size
+  advice = if may_be_heading { "; put a # in front if the line is a heading" } else { "" }
+  "line {@number}: {@problem.message}{advice}"
+}
 
 const byte_order_mark: [u8] = [0xef, 0xbb, 0xbf]
 
@@ -104,8 +111,9 @@ pub fn read(path: Path) -> Loaded {
       one_more_at_top(contents, input.position(), number, line, is_last)
     }
 
+    is_first = is_at_top
     is_in_doubt = take_line(edit loaded, line, edit is_at_top) catch problem {
-      fail BadLine { number, problem }
+      fail BadLine { number, problem, is_first }
     }
 
     if is_in_doubt { doubtful_line = number }

@@ -17,7 +17,7 @@ test "a byte-order mark, CR LF and a missing last LF change nothing" {
 
 test "a file may be shorter than a byte-order mark" {
   expect read_back(each("", "\n", "#")).is_empty()
-  expect read_back("7") fails BadLine { number: 1, problem: :not_two_fields }
+  expect read_back("7") fails BadLine { number: 1, problem: :not_two_fields, is_first: true }
 }
 
 test "a line is whole wherever a buffer ends" {
@@ -32,6 +32,7 @@ test "a bad line's number counts comments and blank lines, and a long line once"
   expect read_back("#{"-".repeat(10_000)}\n\n5 64\r\n4 64\n6 64\n") fails BadLine {
     number: 4,
     problem: :out_of_order,
+    is_first: false,
   }
 }
 
@@ -43,12 +44,12 @@ test "a heading may follow comments and blank lines, and have a comment of its o
 
 test "a heading can't follow a packet or another heading" {
   contents = "{each("0 64", "time,size")}\n\n# more\ntime,size\n5 1500\n"
-  expect read_back(contents) fails BadLine { number: 4, problem: :bad_time }
+  expect read_back(contents) fails BadLine { number: 4, problem: :bad_time, is_first: false }
 }
 
 test "a heading can't hide packets behind a CR" {
   contents = "{each("time,size\r", "time,size # us\r", "time\rsize ")}0 64\n5,1500\n"
-  expect read_back(contents) fails BadLine { number: 1, problem: :bare_return }
+  expect read_back(contents) fails BadLine { number: 1, problem: :bare_return, is_first: true }
 }
 
 test "a mistyped first packet is refused for what's wrong with it" {
@@ -60,7 +61,11 @@ test "a mistyped first packet is refused for what's wrong with it" {
     ("0,64,tcp", Problem.not_two_fields),
   )
 
-  expect read_back("# port 7\n{line}\n5,1500\n") fails BadLine { number: 2, problem: expected }
+  expect read_back("# port 7\n{line}\n5,1500\n") fails BadLine {
+    number: 2,
+    problem: expected,
+    is_first: true,
+  }
 }
 
 type LineNumber = Int where 1 <= it <= 4
