@@ -69,7 +69,6 @@ fn hide_inner_commas(text: [u8]) -> List<u8> {
   var hidden = copy text, is_quoted = false, depth = 0
   for at, byte in text {
     invariant is_quoted == is_quoted_at(text, at) and depth == open_brackets_at(text, at)
-    invariant 0 <= depth <= at and hidden.size == text.size
     invariant every i in 0..text.size {
       hidden[i] == if i < at { with_names_whole(text)[i] } else { text[i] }
     }

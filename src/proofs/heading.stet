@@ -4,11 +4,7 @@ part of trace_file
 proof fn a_packet_is_no_heading(content: [u8]) {
   claim if packet_in(content) is not none { not reads_as_heading(content) }
 
-  if packet_in(content) is not none {
-    prove every byte in content { is_digit(byte) or byte is ' ' | '\t' | ',' }
-    prove has_digits(content)
-    numbers_are_no_heading(content)
-  }
+  if packet_in(content) is not none { numbers_are_no_heading(content) }
 }
 
 // No mistake in a packet's digits, signs or separators can get it passed over.

@@ -100,5 +100,4 @@ proof fn one_more_at_top(contents: [u8], position: Int, number: Int, line: [u8],
 
   rest = if is_last { [] } else { contents[position + line.size + 1..].parts('\n') }
   prove contents[position..].parts('\n') == [line] + rest
-  prove ([line] + rest)[1..] == rest
 }
