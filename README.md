@@ -34,12 +34,13 @@ Build it with `stet build`, and name one or more traces:
 - **A heading,** such as `time_us,bytes`, may be a trace's first line that isn't blank or a comment.
   It's passed over, in any wording or language, and a comma between double quotes or in round or
   square brackets is part of a name. A byte that isn't UTF-8 counts as a letter. **The columns are
-  still the time in whole microseconds and then the size in bytes, whatever the heading calls them.**
-  A line that looks like a mistyped packet, such as `0,15OO` or `time,1500`, is refused. If it's a heading, add a `#`.
+  still the time in whole microseconds and then the size in bytes, whatever the heading calls
+  them.** A line that looks like a mistyped packet, such as `0,15OO` or `time,1500`, is refused. If
+  it's a heading, add a `#`.
 - **A heading that has a digit** outside its comment gets a notice on standard error, such as
   `burst: export.csv: line 1 was taken as a heading`. Look at that line: **no rule can always tell a
-  heading from a damaged first packet,** such as `O,15OO` or `time size0 1500`, and if it was a packet
-  the burst can be too small. A line with no digit is passed over with no message.
+  heading from a damaged first packet,** such as `O,15OO` or `time size0 1500`, and if it was a
+  packet the burst can be too small. A heading with no digit is passed over with no message.
 - **A rate** is a number and a unit, such as `2.5 Gbit/s`, `100Mbps` or `1.25 MB/s`. The units are
   `bit/s`, `bps` and `B/s` (bytes), each with an optional `k`, `M`, `G` or `T` (powers of 1000).
 - **A size** is a number and a unit too, such as `4 kB` or `1.5KiB`. The units are `B` or `bytes`,
@@ -58,8 +59,8 @@ Build it with `stet build`, and name one or more traces:
       echo '80 kbit/s' | tmp/main traces/voice.txt
 
 - **To a pipe,** as with `| tee log`, it reads plain lines, with no prompt, history or completion.
-  Use `| tee -i log`, which outlives Ctrl-C. A plain `tee` ends at Ctrl-C, and so does the session,
-  either then or at the next answer.
+  Use `| tee -i log`, which outlives a Ctrl-C that stops a list. A plain `tee` ends at Ctrl-C, and
+  so does the session, either then or at the next answer.
 - **If an answer can't be written,** the program says why and exits at once with 101, whether the
   command was typed or piped. If its reader has left, as `head` does, it ends quietly with 141.
 
@@ -90,8 +91,7 @@ define.
 - A file with one of the spreadsheet's errors that are listed above never loads.
 - A heading that's accepted changes nothing: the trace has the same packets as it would without it.
 - In a file that loads, a line with a digit outside its comment is either a packet, or the line that
-  the notice is given for. Only a heading with a digit is picked for the notice. Printing the notice
-  is only tested.
+  is picked for the notice. Printing the notice, and printing it for no other line, are only tested.
 - A correctly written packet is never taken for a heading. Nor is a line of ASCII that has a digit
   and no letter, such as `0.5,1500`.
 - Every file that's named has a trace of its own, and no two traces have the same name. Files with

@@ -14,7 +14,7 @@ const separators = ascii_set(" \t,")
 
 // Whether the text may be passed over as a heading. It has no comment, and no spaces around it.
 //
-// It isn't enough that it's not a packet: passing over "0,15OO" would lose one without a word.
+// It isn't enough that it's not a packet: passing over "0,15OO" would lose one.
 pub fn is_heading(content: [u8]) -> Bool {
   claim result == reads_as_heading(content)
 
@@ -60,7 +60,7 @@ fn in_ascii(content: [u8], stray: u8) -> List<u8> {
   })
 }
 
-// Writes "?" for each comma that's in quotes or brackets. One that's never closed hides nothing.
+// Writes "?" for each comma that's in quotes or brackets, which needs a closing one after it.
 fn hide_inner_commas(text: [u8]) -> List<u8> {
   claim result == with_names_whole(text)
 

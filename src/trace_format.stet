@@ -96,8 +96,7 @@ pub spec fn is_valid_file(contents: [u8]) -> Bool {
   are_valid_from_top(lines_of(contents)) and form_a_trace(packets_of(lines_of(contents)))
 }
 
-// The number of the heading's line, if there's one and it has a digit. `number` is the first
-// line's.
+// The heading's line number, if there's a heading and it has a digit. `number` is the first line's.
 pub spec fn doubtful_line_in(lines: [List<u8>], number: Int) -> Int? {
   decreases lines.size
 
