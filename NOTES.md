@@ -24,10 +24,10 @@ None.
 - A trace with a time that's earlier than the one before it is refused, with the line's number.
 - Traces are named on the command line, and loaded once, at the start. If one can't be read, changes while it's read, has a bad line or has no packets, the program says which and exits with 2.
 - Each file may have one heading, on its first line that isn't blank or a comment. It counts in an error's line number. It needn't be UTF-8, and a `#` starts a comment there too.
-- A digit of any language gets a heading its notice, which comes once the whole file has been read. So a file that has no packets gets it too, but one that has a bad line gets only the error.
 - That line is a heading if it has no digit. If it has one, it's cut into columns at its commas, or at its first space if there are none. It's then a bad line, and not a heading, if a column is a number (it has a digit and no letter), if its first two words are numbers, or if no column is a name. A name has a letter before any digit, as in `t0`, or two words with letters, as in `1st_seen`. Letters and digits may be of any language.
 - A line that fails that test gets a second one, in which a comma between double quotes, or in round or square brackets, is part of a name. Brackets nest, either kind closes the other, and those in quotes don't count. A comma needs a closing quote or bracket after it.
 - In both tests, a byte that isn't UTF-8 counts as a letter. A line that passes if such bytes are signs is a heading too, so that none which used to load is refused.
+- A digit of any language gets a heading its notice, which comes once the whole file has been read. So a file that has no packets gets it too, but one that has a bad line gets only the error.
 - Only a line that could be the file's heading gets the advice to put a `#` in front, and not if it's refused for a CR or a spreadsheet's error.
 - Spaces before a spreadsheet's error don't make it a comment. Its word ends at a comma, a space, a tab or the end of the line, and its case matters.
 - A trace's lines end with LF or CR LF. A line with a CR in the middle is a bad one, since a comment could otherwise hide the packets after it.
