@@ -6,25 +6,24 @@ import server/scenarios {
   CommandResult, HostProcess, becomes_true, run_command, start_command, write_file,
 }
 
-fn with_traces(scene: fn()) {
-  files = [
-    ("uplink.csv", "0,1500\n100,1500\n200,1500\n10000,64\n"),
-    ("voice.txt", "# time size\r\n0 200\r\n20000 200"),
-    ("up.csv", "0,64\n"),
-    ("UP.csv", "0,65\n"),
-    ("link.csv", "0,66\n"),
-    ("mon/link.csv", "0,67\n"),
-    ("tue/link.csv", "0,68\n"),
-    ("empty.txt", "# time size\n"),
-    ("unsorted.txt", "# time size\n5 64\n4 64\n"),
-  ]
-  scenarios.run(main, autostart: false, files: files.map(x => (x.0, x.1.bytes)), scene)
+const uplink: [u8] = embed "../traces/uplink.csv"
+const voice: [u8] = embed "../traces/voice.txt"
+
+// Runs the scene on a machine that has the two samples in traces/. A test writes any other file.
+fn with_samples(scene: fn()) {
+  scenarios.run(
+    main,
+    autostart: false,
+    files: [("uplink.csv", uplink), ("voice.txt", voice)],
+    scene,
+  )
 }
 
 test "each trace is described" with scenarios {
-  with_traces(() => {
-    expect run_command("uplink.csv voice.txt", input: "traces") == CommandResult {
-      stdout: "uplink: 4 packets, 4,564 bytes over 10,000 us\nvoice: 2 packets, 400 bytes over 20,000 us\n",
+  with_samples(() => {
+    write_file("crlf.txt", "# time size\r\n0 200\r\n20000 200")
+    expect run_command("uplink.csv crlf.txt", input: "traces") == CommandResult {
+      stdout: "uplink: 7 packets, 9,064 bytes over 20,206 us\ncrlf: 2 packets, 400 bytes over 20,000 us\n",
     }
   })
 }
@@ -34,7 +33,9 @@ fn expect_refused(arguments: Str, message: Str) {
 }
 
 test "a trace that can't be loaded stops the program" with scenarios {
-  with_traces(() => {
+  with_samples(() => {
+    write_file("empty.txt", "# time size\n")
+    write_file("unsorted.txt", "# time size\n5 64\n4 64\n")
     expect_refused("uplink.csv missing", "missing: no such file or folder")
     expect_refused("empty.txt", "empty.txt: there are no packets")
     expect_refused(
@@ -63,7 +64,7 @@ fn run_during_change(before: Str, after: Str, operation: Int) -> CommandResult {
 const last_operation = 10
 
 test "a trace that's overwritten as it's loaded isn't a mix of the old and the new" with scenarios {
-  with_traces(() => {
+  with_samples(() => {
     (before, after) = ("0 100\n".repeat(1000), "0 900\n".repeat(1000))
     ran = run_during_change(before, after, each(1..=last_operation))
     expect ran.exit_code == 2
@@ -85,7 +86,7 @@ test "a trace that changes as it's loaded is refused, or sized as it ends up" (
 ) with scenarios {
   contents = before.contents()
   changed = if is_appended { "{contents}0\n{after.contents()}" } else { after.contents() }
-  with_traces(() => {
+  with_samples(() => {
     for operation in 1..=last_operation {
       ran = run_during_change(contents, changed, operation)
       is_refused = ran.exit_code == 2 and ran.stdout.is_empty()
@@ -95,26 +96,29 @@ test "a trace that changes as it's loaded is refused, or sized as it ends up" (
 }
 
 const uplink_report = """
-  uplink at 10 Mbit/s needs a burst of 4250 bytes.
-  A burst of 4249 bytes drops 1 of 4 packets:
+  uplink at 10 Mbit/s needs a burst of 4244 bytes.
+  A burst of 4243 bytes drops 1 of 7 packets:
     packet  time (us)  size (bytes)  shortfall (bytes)
-         3        200          1500  1
+         3        205          1500  0.75
 
   """
 
 const voice_report = """
   voice at 10 Mbit/s needs a burst of 200 bytes.
-  A burst of 199 bytes drops 2 of 2 packets:
+  A burst of 199 bytes drops 5 of 5 packets:
     packet  time (us)  size (bytes)  shortfall (bytes)
          1          0           200  1
          2      20000           200  1
+         3      59000           200  1
+         4      60000           200  1
+         5      80000           200  1
 
   """
 
 fn run_lines(input: [u8]) -> CommandResult { run_command("uplink.csv voice.txt", input: input) }
 
 test "a rate is answered for every trace, or for the one that's named" with scenarios {
-  with_traces(() => {
+  with_samples(() => {
     expect run_lines("10 Mbit/s\n") == CommandResult { stdout: uplink_report + voice_report }
     expect run_lines("1.25MB/s voice\n\n10Mbps uplink")
       == CommandResult { stdout: voice_report + uplink_report }
@@ -126,15 +130,22 @@ fn depth_lines(ran: CommandResult) -> List<Text> {
 }
 
 test "a name picks only its own trace, however like it the others are" with scenarios {
-  (name, depth) = each(("up", 64), ("UP", 65), ("link", 66), ("uplink", 4564))
-  with_traces(() => {
+  (name, depth) = each(("up", 64), ("UP", 65), ("link", 66), ("uplink", 9064))
+  with_samples(() => {
+    write_file("up.csv", "0,64\n")
+    write_file("UP.csv", "0,65\n")
+    write_file("link.csv", "0,66\n")
     ran = run_command("up.csv uplink.csv UP.csv link.csv", input: "0 bps {name}\n")
     expect depth_lines(ran) == ["{name} at 0 bit/s needs a burst of {depth} bytes."]
   })
 }
 
 test "no trace is lost to another with the same file name" with scenarios {
-  with_traces(() => {
+  with_samples(() => {
+    write_file("up.csv", "0,64\n")
+    write_file("link.csv", "0,66\n")
+    write_file("mon/link.csv", "0,67\n")
+    write_file("tue/link.csv", "0,68\n")
     ran = run_command("mon/link.csv tue/link.csv up.csv", input: "0 bps\n1 bps tue/link.csv\n")
     expect depth_lines(ran) == [
       "mon/link.csv at 0 bit/s needs a burst of 67 bytes.",
@@ -147,7 +158,7 @@ test "no trace is lost to another with the same file name" with scenarios {
 }
 
 test "a malformed line is reported, and the rest are answered" with scenarios {
-  with_traces(() => {
+  with_samples(() => {
     expect run_lines(concat(["10\n", [0xff], "\n10 Mbit/s voice\n"])) == CommandResult {
       exit_code: 1,
       stdout: voice_report,
@@ -158,24 +169,13 @@ test "a malformed line is reported, and the rest are answered" with scenarios {
 }
 
 test "nothing is answered after quit" with scenarios {
-  with_traces(() => {
+  with_samples(() => {
     expect run_lines("quit\n10 Mbit/s\n") == CommandResult {}
     expect run_lines("help\n").stdout.starts_with("10 Mbit/s ")
   })
 }
 
-// The two traces in traces/, and two more.
-fn with_samples(scene: fn()) {
-  files = [
-    ("uplink.csv", "0,1500\n100,1500\n205,1500\n10000,64\n20000,1500\n20101,1500\n20206,1500\n"),
-    ("voice.txt", "0 200\n20000 200\n59000 200\n60000 200\n80000 200\n"),
-    ("pair.txt", "0 1000\n0 1000\n10 500\n"),
-    ("slow.txt", "0 100000\n259200000000 100000\n"),
-  ]
-  scenarios.run(main, autostart: false, files: files.map(x => (x.0, x.1.bytes)), scene)
-}
-
-const heading = "packet time (us) size (bytes) shortfall (bytes)"
+const table_top = "packet time (us) size (bytes) shortfall (bytes)"
 
 // Returns the lines of a session that succeeds, with single spaces.
 fn answers(input: Str, files: Str = "uplink.csv voice.txt", notices: Str = "") -> List<Text> {
@@ -189,7 +189,7 @@ test "burst finds the rate, and a plain rate agrees" with scenarios {
     expect answers("burst 4 kB uplink") == [
       "uplink with a burst of 4000 bytes needs a rate of 19.512196 Mbit/s.",
       "A rate of 19.512195 Mbit/s drops 1 of 7 packets:",
-      heading,
+      table_top,
       "3 205 1500 0.000003125",
     ]
     expect answers("19.512196 Mbit/s uplink")[0].ends_with("needs a burst of 4000 bytes.")
@@ -208,11 +208,12 @@ test "a burst may pass at no rate, or at any" with scenarios {
 
 test "a burst has to hold the packets that arrive together" with scenarios {
   with_samples(() => {
+    write_file("pair.txt", "0 1000\n0 1000\n10 500\n")
     expect answers("burst 1.5kB\nburst 2 kB", "pair.txt") == [
       "pair with a burst of 1500 bytes drops packets at every rate. It needs at least 2000 bytes.",
       "pair with a burst of 2000 bytes needs a rate of 400 Mbit/s.",
       "A rate of 399.999999 Mbit/s drops 1 of 3 packets:",
-      heading,
+      table_top,
       "3 10 500 0.00000125",
     ]
   })
@@ -220,10 +221,11 @@ test "a burst has to hold the packets that arrive together" with scenarios {
 
 test "over days, one bit per second is many bytes" with scenarios {
   with_samples(() => {
+    write_file("slow.txt", "0 100000\n259200000000 100000\n")
     expect answers("burst 100 kB", "slow.txt") == [
       "slow with a burst of 100000 bytes needs a rate of 4 bit/s.",
       "A rate of 3 bit/s drops 1 of 2 packets:",
-      heading,
+      table_top,
       "2 259200000000 100000 2800",
     ]
   })
@@ -234,7 +236,7 @@ test "check lists and counts what a policer drops" with scenarios {
     expect answers("check 10 Mbit/s 1.5 KiB uplink") == [
       "uplink at 10 Mbit/s with a burst of 1536 bytes drops 4 of 7 packets.",
       "That's 6000 of 9064 bytes, and at most 2 packets in a row.",
-      heading,
+      table_top,
       "2 100 1500 1339",
       "3 205 1500 1207.75",
       "6 20101 1500 1337.75",
@@ -254,7 +256,7 @@ test "check says how far the burst could shrink" with scenarios {
     expect answers("check 10 Mbit/s 4243 B uplink") == [
       "uplink at 10 Mbit/s with a burst of 4243 bytes drops 1 of 7 packets.",
       "That's 1500 of 9064 bytes, and at most 1 packet in a row.",
-      heading,
+      table_top,
       "3 205 1500 0.75",
     ]
   })
@@ -265,7 +267,7 @@ test "a burst of nothing drops everything, which isn't a failure" with scenarios
     expect answers("check 80 kbit/s 0 B voice") == [
       "voice at 80 kbit/s with a burst of 0 bytes drops 5 of 5 packets.",
       "That's 1000 of 1000 bytes, and at most 5 packets in a row.",
-      heading,
+      table_top,
       "1 0 200 200",
       "2 20000 200 200",
       "3 59000 200 200",
@@ -287,7 +289,7 @@ test "a heading changes no answer, however it's worded" with scenarios {
       "export: 3 packets, 4,500 bytes over 205 us",
       "export at 10 Mbit/s needs a burst of 4244 bytes.",
       "A burst of 4243 bytes drops 1 of 3 packets:",
-      heading,
+      table_top,
       "3 205 1500 0.75",
     ]
   })
@@ -302,7 +304,7 @@ test "a heading may follow a byte-order mark, a comment and a blank line" with s
     expect answers("check 10 Mbit/s 3 kB", "export.csv") == [
       "export at 10 Mbit/s with a burst of 3000 bytes drops 1 of 3 packets.",
       "That's 1500 of 4500 bytes, and at most 1 packet in a row.",
-      heading,
+      table_top,
       "3 205 1500 1243.75",
     ]
   })
@@ -316,7 +318,7 @@ test "each file has a heading or not, by itself" with scenarios {
     expect answers("burst 4 kB", "{names[0]}.csv {names[1]}.csv") == names.flat_map(name => [
       "{name} with a burst of 4000 bytes needs a rate of 19.512196 Mbit/s.",
       "A rate of 19.512195 Mbit/s drops 1 of 3 packets:",
-      heading,
+      table_top,
       "3 205 1500 0.000003125",
     ])
   })
@@ -339,19 +341,13 @@ test "a heading counts as a line, and excuses no other" with scenarios {
   })
 }
 
-test "a mistyped first packet isn't passed over as a heading" with scenarios {
-  with_samples(() => {
-    write_file("export.csv", "O,1500\n100,1500\n205,1500\n")
-    expect_refused("export.csv", "export.csv: line 1: {bad_time}; {advice}")
-  })
-}
-
 const advice = "put a # in front if the line is a heading"
 const bad_size = "the size must be a whole number of bytes, from 1 to below 2^64"
 const not_two_fields = "expected a time in microseconds and a size in bytes"
 
 test "a first line that looks like a mistyped packet is refused, with advice" with scenarios {
   (first, reason) = each(
+    (concat(["O,1500"]), bad_time),
     (concat(["0,15OO"]), bad_size),
     (concat([`"0","1500"`]), bad_time),
     (concat([`"0,1500"`]), bad_time),
@@ -519,7 +515,7 @@ const malformed: List<(Text, Text)> = [
 
 test "a malformed burst or check is reported, and the rest are answered" with scenarios {
   (line, reason) = each(malformed)
-  with_traces(() => {
+  with_samples(() => {
     ran = run_lines("\n{line}\n10 Mbit/s voice\n")
     expect (ran.exit_code, ran.stdout) == (1, voice_report)
     expect ran.stderr.starts_with("burst: line 2: {reason}") and ran.stderr.lines().size == 1
@@ -565,7 +561,7 @@ fn model_rate(name: Str, arrivals: Arrivals, rate: Int) -> List<Text> {
   answer = "{name} at {shown(rate)} needs a burst of {plural(depth, "byte")}."
   second =
     "A burst of {plural(depth - 1, "byte")} drops {rows.size} of {plural(arrivals.size, "packet")}:"
-  [answer, second, heading] + rows + if rows.size > 20 { [answer] } else { [] }
+  [answer, second, table_top] + rows + if rows.size > 20 { [answer] } else { [] }
 }
 
 // Builds the highest rate that fails, a bit at a time. No trace here gains from more than 2^40.
@@ -586,7 +582,7 @@ fn model_burst(name: Str, arrivals: Arrivals, depth: Int) -> List<Text> {
   rows = model_rows(arrivals, failing, depth)
   answer = "{subject} needs a rate of {shown(failing + 1)}."
   second = "A rate of {shown(failing)} drops {rows.size} of {plural(arrivals.size, "packet")}:"
-  [answer, second, heading] + rows + if rows.size > 20 { [answer] } else { [] }
+  [answer, second, table_top] + rows + if rows.size > 20 { [answer] } else { [] }
 }
 
 fn model_check(name: Str, arrivals: Arrivals, rate: Int, depth: Int) -> List<Text> {
@@ -610,7 +606,7 @@ fn model_check(name: Str, arrivals: Arrivals, rate: Int, depth: Int) -> List<Tex
     "{subject} drops {rows.size} of {plural(arrivals.size, "packet")}.",
     "That's {lost} of {plural(total, "byte")}, and at most {plural(longest, "packet")} in a row.",
   ]
-  answer + [heading] + rows + if rows.size > 20 { answer } else { [] }
+  answer + [table_top] + rows + if rows.size > 20 { answer } else { [] }
 }
 
 fn model_answer(name: Str, arrivals: Arrivals, ask: Ask) -> List<Text> {
@@ -705,7 +701,7 @@ fn press(shell: HostProcess, keys: Str, expected: Str) {
 }
 
 fn at_prompt(scene: fn(HostProcess)) {
-  with_traces(() => {
+  with_samples(() => {
     shell = start_command("uplink.csv voice.txt", has_terminal: true)
     press(shell, "", "rate>")
     scene(shell)
@@ -714,8 +710,8 @@ fn at_prompt(scene: fn(HostProcess)) {
 
 test "an earlier rate can be recalled and edited" with scenarios {
   at_prompt(shell => {
-    press(shell, "10 Mbit/s uplink\r", "uplink at 10 Mbit/s needs a burst of 4250 bytes.")
-    press(shell, "{up}{ctrl_a}1\r", "uplink at 110 Mbit/s needs a burst of 1750 bytes.")
+    press(shell, "10 Mbit/s uplink\r", "uplink at 10 Mbit/s needs a burst of 4244 bytes.")
+    press(shell, "{up}{ctrl_a}1\r", "uplink at 110 Mbit/s needs a burst of 1682 bytes.")
   })
 }
 
@@ -749,7 +745,7 @@ test "burst and check complete, and can be recalled" with scenarios {
     press(shell, "bu\t 1 Ki\t v\t", "rate> burst 1 KiB voice")
     press(shell, "\r", "voice with a burst of 1024 bytes needs a rate of 0 bit/s.")
     press(shell, "ch\t 10 Mbi\t 5 by\t u\t", "rate> check 10 Mbit/s 5 bytes uplink")
-    press(shell, "\r", "uplink at 10 Mbit/s with a burst of 5 bytes drops 4 of 4 packets.")
+    press(shell, "\r", "uplink at 10 Mbit/s with a burst of 5 bytes drops 7 of 7 packets.")
     press(shell, "{up}{left.repeat(13)}000\r", "5000 bytes passes every packet")
   })
 }
@@ -816,7 +812,7 @@ test "the prompt and a pipe both give the whole answer, however wide" with scena
 }
 
 test "a dumb terminal gets plain lines" with scenarios {
-  with_traces(() => {
+  with_samples(() => {
     shell = start_command("TERM=dumb voice.txt", has_terminal: true)
     shell.type_text("10 Mbit/s\rquit\r")
     expect shell.wait_for_exit(1s) == 0
@@ -826,7 +822,7 @@ test "a dumb terminal gets plain lines" with scenarios {
 
 test "a typed session ends quietly at the first answer that nobody reads" with scenarios {
   line = each("10 Mbit/s", "burst 4 kB", "check 1 bps 1 B", "traces", "help")
-  with_traces(() => {
+  with_samples(() => {
     shell = start_command("voice.txt", has_piped_output: true, has_terminal: true)
     expect becomes_true(1s, () => shell.stdout().contains("type help."))
     shell.close_output()
@@ -837,7 +833,7 @@ test "a typed session ends quietly at the first answer that nobody reads" with s
 }
 
 test "piped rates are read even when there's a terminal" with scenarios {
-  with_traces(() => {
+  with_samples(() => {
     shell = start_command(
       "voice.txt",
       piped_input: "10 Mbit/s\n".bytes,
