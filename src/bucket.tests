@@ -72,8 +72,7 @@ fn model_drops(packets: [Packet], rate: u64, depth: i128) -> List<Drop> {
   drops
 }
 
-fn expect_model_agrees(arrivals: [(u64, u64)], rate: u64) {
-  link = trace_of(arrivals)
+fn expect_model_agrees(link: Trace, rate: u64) {
   sizing = size_for(link, rate)
   expect model_drops(link.packets, rate, sizing.depth).is_empty()
   expect model_drops(link.packets, rate, sizing.depth - 1) == sizing.drops
@@ -97,18 +96,23 @@ fn small_traces() -> List<List<(u64, u64)>> {
 
 test "every small trace agrees with a plain policer" {
   for rate in [0, 1, 3_000_000, 4_000_000, 8_000_000, 20_000_000] {
-    for arrivals in small_traces() { expect_model_agrees(arrivals, u64(rate)) }
+    for arrivals in small_traces() { expect_model_agrees(trace_of(arrivals), u64(rate)) }
   }
 }
 
-test "generated traces agree with a plain policer" (first: u32, rest: List<(u32, u16)>, rate: u64) {
-  var arrivals: List<(u64, u64)> = [(first, 1500)], time = u64(first)
-  for (gap, size) in rest {
+// A packet of 1500 bytes at `start`, and then these, each with its size less one.
+fn trace_with_gaps(gaps_and_sizes: [(u32, u16)], start: u64 = 0) -> Trace {
+  var arrivals: List<(u64, u64)> = [(start, 1500)], time = start
+  for (gap, size) in gaps_and_sizes {
     time += gap
     arrivals.push((time, u64(size) + 1))
   }
 
-  expect_model_agrees(arrivals, rate)
+  trace_of(arrivals)
+}
+
+test "generated traces agree with a plain policer" (start: u32, rest: List<(u32, u16)>, rate: u64) {
+  expect_model_agrees(trace_with_gaps(rest, start), rate)
 }
 
 test "a burst that holds the whole trace needs no rate at all" {
@@ -152,16 +156,6 @@ test "the rate for every small trace and burst agrees with a plain policer" {
     link = trace_of(arrivals)
     for depth in 0..=link.total_bytes { expect_rate_agrees(link, depth) }
   }
-}
-
-fn trace_with_gaps(gaps_and_sizes: [(u32, u16)]) -> Trace {
-  var arrivals: List<(u64, u64)> = [(0, 1500)], time: u64 = 0
-  for (gap, size) in gaps_and_sizes {
-    time += gap
-    arrivals.push((time, u64(size) + 1))
-  }
-
-  trace_of(arrivals)
 }
 
 test "the rate for a generated trace agrees with a plain policer" (

@@ -1,27 +1,23 @@
-fn trace_of(packets: Str) -> Trace {
-  var link = Trace.new()
+fn report(packets: Str, question: Question) -> List<Text> {
+  var link = Trace.new(), lines = List<Text>()
   for line in packets.lines() { link.add_line(line) }
-  link
-}
-
-fn report(packets: Str, rate: u64) -> List<Text> {
-  var lines = List<Text>()
-  write_depth("link", trace_of(packets), rate, line => lines.push(line))
+  write("link", link, question, line => lines.push(line))
   lines
 }
 
 test "each drop has its number, time, size and shortfall" {
-  expect report("0 100\n1 100\n1700000000000000 150\n1700000000000202 125", 3_000_000) == [
-    "link at 3 Mbit/s needs a burst of 200 bytes.",
-    "A burst of 199 bytes drops 2 of 4 packets:",
-    "  packet         time (us)  size (bytes)  shortfall (bytes)",
-    "       2                 1           100  0.625",
-    "       4  1700000000000202           125  0.25",
-  ]
+  expect report("0 100\n1 100\n1700000000000000 150\n1700000000000202 125", :depth_at(3_000_000))
+    == [
+      "link at 3 Mbit/s needs a burst of 200 bytes.",
+      "A burst of 199 bytes drops 2 of 4 packets:",
+      "  packet         time (us)  size (bytes)  shortfall (bytes)",
+      "       2                 1           100  0.625",
+      "       4  1700000000000202           125  0.25",
+    ]
 }
 
 test "one byte less than the smallest packet is no bucket at all" {
-  expect report("5 1", 0) == [
+  expect report("5 1", :depth_at(0)) == [
     "link at 0 bit/s needs a burst of 1 byte.",
     "A burst of 0 bytes drops 1 of 1 packet:",
     "  packet  time (us)  size (bytes)  shortfall (bytes)",
@@ -30,7 +26,7 @@ test "one byte less than the smallest packet is no bucket at all" {
 }
 
 test "numbers that need all 64 bits are printed whole" {
-  expect report("18446744073709551615 18446744073709551615", u64.max_value()) == [
+  expect report("18446744073709551615 18446744073709551615", :depth_at(u64.max_value())) == [
     "link at 18446744.073709551615 Tbit/s needs a burst of 18446744073709551615 bytes.",
     "A burst of 18446744073709551614 bytes drops 1 of 1 packet:",
     "  packet             time (us)          size (bytes)  shortfall (bytes)",
@@ -43,7 +39,7 @@ test "a long list is complete, and the depth is repeated after it" {
   var packets = ""
   for second in 0..count { packets.add("{second * 1_000_000} 64\n") }
 
-  lines = report(packets, 1000)
+  lines = report(packets, :depth_at(1000))
   expect lines[count + 2].words().first() == "{count}"
   expect lines[count + 3..] == if count == 21 { lines[..1] } else { [] }
 }
@@ -54,14 +50,8 @@ expect exact_bytes(U128 { low: 7_999_999 }) == "0.999999875"
 expect exact_bytes(u128.wrap(i128(u64.max_value()) * 8_000_000 - 1))
   == "18446744073709551614.999999875"
 
-fn rate_report(packets: Str, depth: u64) -> List<Text> {
-  var lines = List<Text>()
-  write_rate("link", trace_of(packets), depth, line => lines.push(line))
-  lines
-}
-
 test "one bit per second less can be short by many bytes" {
-  expect rate_report("0 100000\n259200000000 100000", 100_000) == [
+  expect report("0 100000\n259200000000 100000", :rate_for(100_000)) == [
     "link with a burst of 100000 bytes needs a rate of 4 bit/s.",
     "A rate of 3 bit/s drops 1 of 2 packets:",
     "  packet     time (us)  size (bytes)  shortfall (bytes)",
@@ -70,8 +60,8 @@ test "one bit per second less can be short by many bytes" {
 }
 
 test "there's no table if any rate will do, or none will" {
-  expect rate_report("5 1", 1) == ["link with a burst of 1 byte needs a rate of 0 bit/s."]
-  expect rate_report("5 1", 0)
+  expect report("5 1", :rate_for(1)) == ["link with a burst of 1 byte needs a rate of 0 bit/s."]
+  expect report("5 1", :rate_for(0))
     == ["link with a burst of 0 bytes drops packets at every rate. It needs at least 1 byte."]
 }
 
@@ -81,21 +71,15 @@ test "the rate is repeated after a long list" {
   var packets = ""
   for second in 0..2 * count { packets.add("{second * 1_000_000} 64\n") }
 
-  lines = rate_report(packets, 64)
+  lines = report(packets, :rate_for(64))
   expect lines[count + 2].words().first() == "{2 * count}"
   expect lines[count + 3..] == if count == 21 { lines[..1] } else { [] }
 }
 
-fn check_report(packets: Str, rate: u64, depth: u64) -> List<Text> {
-  var lines = List<Text>()
-  write_check("link", trace_of(packets), rate, depth, line => lines.push(line))
-  lines
-}
-
 test "a count of one is singular in a check" {
-  expect check_report("5 1", 0, 2)
+  expect report("5 1", :check(0, 2))
     == ["link at 0 bit/s with a burst of 2 bytes passes every packet, with 1 byte to spare."]
-  expect check_report("5 1", 0, 0)[..2] == [
+  expect report("5 1", :check(0, 0))[..2] == [
     "link at 0 bit/s with a burst of 0 bytes drops 1 of 1 packet.",
     "That's 1 of 1 byte, and at most 1 packet in a row.",
   ]
@@ -103,7 +87,7 @@ test "a count of one is singular in a check" {
 
 test "both lines of a check are repeated after a long list" {
   count = each(20, 21)
-  lines = check_report("0 64\n".repeat(count), 1000, 1)
+  lines = report("0 64\n".repeat(count), :check(1000, 1))
   expect lines[count + 2].words().first() == "{count}"
   expect lines[count + 3..] == if count == 21 { lines[..2] } else { [] }
 }
