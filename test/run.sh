@@ -24,6 +24,13 @@ echo '1 Mbit/s' | "$PROGRAM" link.txt > /dev/full 2> err || code=$?
 [ "$code" = 101 ]
 [ -s err ]
 
+# No later line is read then. The limit is in blocks of 512 bytes.
+seq 0 1000 499999000 | sed 's/$/,1500/' > steady.csv
+code=0
+printf '1 Gbit/s\nnonsense\n' | (ulimit -f 2; "$PROGRAM" steady.csv > out 2> err) || code=$?
+[ "$code" = 101 ]
+echo "burst: standard output: it's too large" | diff - err
+
 # Input that can't be read isn't taken for its end.
 code=0
 "$PROGRAM" link.txt < . 2> err || code=$?

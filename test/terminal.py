@@ -27,8 +27,14 @@ class Session:
         return before
 
     def quit(self):
-        self.press(b"quit\r", b"\n")
+        shown = self.press(b"quit\r", b"\n")
         assert os.waitpid(self.pid, 0)[1] == 0
+        return shown
+
+
+def write_steady_trace(path, packets):
+    with open(path, "w") as trace:
+        trace.writelines(f"{i * 1000} 1500\n" for i in range(packets))
 
 
 def ctrl_c_stops_a_list_and_keeps_the_history():
@@ -111,6 +117,32 @@ def the_prompt_stays_when_answers_go_to_a_file():
         assert answers.read().endswith(REPORT.replace(b"\r", b""))
 
 
+def assert_rows_are_whole_and_in_order(rows):
+    for i, row in enumerate(rows):
+        assert row.split() == [b"%d" % (i + 1), b"%d" % (i * 1000), b"1500", b"1"]
+
+
+def ctrl_c_stops_a_list_that_goes_to_a_file():
+    # Nothing holds up a list that goes to a file, so it has to be long enough to catch.
+    write_steady_trace("long.txt", 3_000_000)
+    shell = Session('exec "$PROGRAM" long.txt > list')
+    shell.press(b"", b"rate>")
+    shown = shell.press(b"1 Gbit/s\r", b"\n")
+    while os.path.getsize("list") < 4096:
+        time.sleep(0.001)
+    shown += shell.press(b"\x03", b"rate>")
+    shown += shell.press(b"traces\r", b"\n")
+    shown += shell.press(b"", b"rate>")
+    shown += shell.quit()
+    assert b"Interrupted" not in shown
+
+    with open("list", "rb") as answers:
+        lines = answers.read().splitlines()
+    summary = b"long: 3,000,000 packets, 4,500,000,000 bytes over 2,999,999,000 us"
+    assert lines[-3:] == [b"", INTERRUPTED, summary]
+    assert_rows_are_whole_and_in_order(lines[5:-3])
+
+
 def an_answer_that_cannot_be_written_ends_the_session(term):
     # The limit is in blocks of 512 bytes. The shell stays, so that the terminal can be looked at.
     shell = Session('ulimit -f 2; "$PROGRAM" steady.txt > cut; echo "code $?"; read line', term)
@@ -150,15 +182,21 @@ def the_session_goes_on_if_tee_outlives_ctrl_c():
     with open("log", "rb") as log:
         lines = log.read().splitlines()
     assert lines[-3:] == [b"", INTERRUPTED, summary]
-    for i, row in enumerate(lines[5:-3]):
-        assert row.split() == [b"%d" % (i + 1), b"%d" % (i * 1000), b"1500", b"1"]
+    assert_rows_are_whole_and_in_order(lines[5:-3])
+
+
+def a_tee_that_gets_the_errors_too_shows_interrupted_twice():
+    shell = Session('trap : INT; "$PROGRAM" steady.txt 2>&1 | tee -i log')
+    shell.press(b"1 Gbit/s\r", b"drops 500000 of 500000 packets")
+    shell.press(b"\x03", INTERRUPTED)
+    shell.press(b"", INTERRUPTED)
+    shell.quit()
 
 
 with open("link.txt", "w") as trace:
     trace.write("0 1500\n100 1500\n")
 
-with open("steady.txt", "w") as trace:
-    trace.writelines(f"{i * 1000} 1500\n" for i in range(PACKETS))
+write_steady_trace("steady.txt", PACKETS)
 
 signal.alarm(60)
 ctrl_c_stops_a_list_and_keeps_the_history()
@@ -166,8 +204,10 @@ ctrl_c_stops_a_list_on_a_dumb_terminal()
 ctrl_c_ends_piped_commands_with_a_notice()
 the_notice_outlives_a_relay_that_ctrl_c_ends()
 the_prompt_stays_when_answers_go_to_a_file()
+ctrl_c_stops_a_list_that_goes_to_a_file()
 no_command_is_taken_after_one_that_a_dead_tee_lost()
 the_session_goes_on_if_tee_outlives_ctrl_c()
+a_tee_that_gets_the_errors_too_shows_interrupted_twice()
 for term in ["xterm", "dumb"]:
     an_answer_that_cannot_be_written_ends_the_session(term)
     for errors in ["", "2>&1", "2> errors"]:

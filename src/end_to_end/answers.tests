@@ -140,3 +140,27 @@ test "a malformed burst or check is reported, and the rest are answered" with sc
     expect ran.stderr.starts_with("burst: line 2: {reason}") and ran.stderr.lines().size == 1
   })
 }
+
+test "an amount that's refused is called a rate or a size" with scenarios {
+  lines = [
+    "1.5 bit/s",
+    "18446744073709551616 bps",
+    "burst 1.2.3 KB",
+    "burst 18446744073709551616 B",
+    "check 1.5 bps 0.5 B",
+  ]
+
+  with_samples(() => {
+    expect run_command("voice.txt", input: lines.join("\n")) == CommandResult {
+      exit_code: 1,
+      stderr: """
+        burst: line 1: the rate must be a whole number of bits per second
+        burst: line 2: the rate must be below 2^64 bits per second
+        burst: line 3: a size starts with a number, such as 4 or 1.5
+        burst: line 4: the size must be below 2^64 bytes
+        burst: line 5: the rate must be a whole number of bits per second
+
+        """,
+    }
+  })
+}

@@ -8,6 +8,7 @@ const export_packets = "0,1500\n100,1500\n205,1500\n"
 const bad_time = "the time must be a whole number of microseconds, below 2^64"
 const bad_size = "the size must be a whole number of bytes, from 1 to below 2^64"
 const not_two_fields = "expected a time in microseconds and a size in bytes"
+const bare_return = "a line must end with LF or CR LF, and not with CR alone"
 const advice = "put a # in front if the line is a heading"
 
 table Piece    | text: Str | has_digit: Bool {
@@ -117,7 +118,7 @@ test "no other error speaks of a heading" with scenarios {
   (contents, reason) = each(
     ("0,1500\n0,15OO\n", "line 2: {bad_size}"),
     ("time,size\n0,15OO\n", "line 2: {bad_size}"),
-    ("time,size\r0,1500\r", "line 1: a line must end with LF or CR LF, and not with CR alone"),
+    ("time,size\r0,1500\r", "line 1: {bare_return}"),
   )
 
   with_samples(() => {
@@ -163,6 +164,17 @@ test "the notice explains a file that's left with no packets" with scenarios {
   })
 }
 
+test "a file with a bad line gets no notice, but one before it does" with scenarios {
+  with_samples(() => {
+    write_file("a.csv", "V1,V2\n{export_packets}")
+    write_file("b.csv", "V1,V2\n0,1500\n100,15OO\n")
+    expect run_command("a.csv b.csv") == CommandResult {
+      exit_code: 2,
+      stderr: notice("a.csv", 1) + "burst: b.csv: line 3: {bad_size}\n",
+    }
+  })
+}
+
 test "a line with a digit is a packet, is refused or gets the notice" (
   pieces: Pieces,
   has_comments: Bool,
@@ -198,4 +210,32 @@ test "a heading with a digit may be in any encoding" with scenarios {
   windows_1251: List<u8> = [0xd1, 0xf2, 0xee, 0xeb, 0xe1, 0xe5, 0xf6]  // Столбец
   column = each(gbk, windows_1251)
   expect_heading_with_notice(concat([column, "1,", column, "2"]))
+}
+
+test "the heading 0,1 is read as a packet" with scenarios {
+  with_samples(() => {
+    write_file("export.csv", "0,1\n{export_packets}")
+    expect answers("10 Mbit/s", "export.csv") == [
+      "export at 10 Mbit/s needs a burst of 4245 bytes.",
+      "A burst of 4244 bytes drops 1 of 4 packets:",
+      table_top,
+      "4 205 1500 0.75",
+    ]
+  })
+}
+
+test "a spreadsheet's error in quotes is passed over as a heading, with no notice" with scenarios {
+  with_samples(() => {
+    write_file("export.csv", "\"#N/A\",1500\n{export_packets}")
+    expect answers("traces", "export.csv") == ["export: 3 packets, 4,500 bytes over 205 us"]
+  })
+}
+
+test "the first packet of a UTF-16 trace is refused" with scenarios {
+  (ending, reason) = each(("\n", "{bad_time}; {advice}"), ("\r\n", "{bare_return}"))
+  utf16 = export_packets.replace("\n", ending).bytes.flat_map(byte => [byte, 0])
+  with_samples(() => {
+    write_file("export.csv", concat([[0xff, 0xfe], utf16]))
+    expect_refused("export.csv", "export.csv: line 1: {reason}")
+  })
 }

@@ -10,6 +10,7 @@ const left = "\u{1b}[D"
 const ctrl_a = "\u{1}"
 const ctrl_c = "\u{3}"
 const ctrl_d = "\u{4}"
+const ctrl_r = "\u{12}"
 
 fn at_prompt(scene: fn(HostProcess)) {
   with_samples(() => {
@@ -38,6 +39,16 @@ test "an earlier rate can be recalled and edited" with scenarios {
   at_prompt(shell => {
     press(shell, "10 Mbit/s uplink\r", "uplink at 10 Mbit/s needs a burst of 4244 bytes.")
     press(shell, "{up}{ctrl_a}1\r", "uplink at 110 Mbit/s needs a burst of 1682 bytes.")
+  })
+}
+
+test "Ctrl-R finds an earlier command, and Enter runs it again" with scenarios {
+  answer = "uplink with a burst of 4000 bytes needs a rate of 19.512196 Mbit/s."
+  at_prompt(shell => {
+    press(shell, "burst 4 kB uplink\r", answer)
+    press(shell, "80 kbit/s voice\r", "voice at 80 kbit/s")
+    shell.type_text("{ctrl_r}bur\r")
+    expect becomes_true(1s, () => shell.stdout().count(answer) == 2)
   })
 }
 
@@ -125,6 +136,16 @@ test "a dumb terminal gets plain lines" with scenarios {
     shell.type_text("10 Mbit/s\rquit\r")
     expect shell.wait_for_exit(1s) == 0
     expect shell.stdout().contains("voice at 10 Mbit/s needs a burst of 200 bytes.")
+  })
+}
+
+test "a malformed line on a dumb terminal is reported, and the next is answered" with scenarios {
+  with_samples(() => {
+    shell = start_command("TERM=dumb uplink.csv", has_terminal: true)
+    press(shell, "10\r", "burst: line 1: the rate needs a unit, such as Mbit/s")
+    press(shell, "10 Mbit/s\r", "uplink at 10 Mbit/s needs a burst of 4244 bytes.")
+    shell.type_text("quit\r")
+    expect shell.wait_for_exit(1s) == 1
   })
 }
 
