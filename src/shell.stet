@@ -1,14 +1,14 @@
 // The loop that reads commands and answers them.
 import io
 import screen_io
-import sockets { Signals }
 import system
 import terminal
 import extra/prompt
 import extra/term_ui as ui
 import extra/tui
 import ./command { Command }
-import ./pipeline { Canceled }
+import ./ctrl_c
+import ./output { Next }
 import ./report
 import ./trace { Trace }
 
@@ -17,24 +17,17 @@ pub data Shell { traces: Map<Text, Trace> }
 
 // Answers commands until the input ends or one is `quit`, and returns the exit code.
 pub fn Shell.run(self) -> u8 {
-  if not Terminal.is_terminal(:input) { return pipeline.until_ctrl_c(() => @run_lines()) }
+  if not Terminal.is_terminal(:input) { return ctrl_c.run_piped_session(() => @run_lines()) }
 
   @list_traces(line => Console.print(line))
   Console.print("Type a rate such as 10 Mbit/s, then a name for just one trace. Or type help.")
-  if is_output_relayed() { return @run_lines() }
+
+  // A relay would print the answers while the prompt has the terminal in raw mode, where a new line
+  // doesn't start at the margin.
+  if output.is_relayed() { return @run_lines() }
 
   @run_prompt() catch terminal.NoTerminal(_) { return @run_lines() }
   0
-}
-
-// Whether another program, such as tee, may be putting the answers on the screen. It would print
-// them while the prompt has the terminal in raw mode, where a new line doesn't start at the margin.
-fn is_output_relayed() -> Bool {
-  if Terminal.is_terminal(:output) { return false }
-
-  // Plain lines work anywhere, so they're also used if this can't be told.
-  output = io.stat("/dev/stdout") catch _ { return true }
-  output?.kind is not some(:file)
 }
 
 fn Shell.run_prompt(self) {
@@ -131,80 +124,16 @@ fn Shell.run_lines(self) -> u8 {
   exit_code
 }
 
-type Next = carry_on | stop
-
-const interrupted = "Interrupted, so this answer is incomplete."
-
-// A list can have millions of lines, so Ctrl-C stops it and keeps the session. But if nobody is
-// typing the commands, Ctrl-C ends the program, as it does any other in a pipeline.
 fn Shell.print_answer(self, typed: Command) -> Next {
   claim if result is :carry_on { io.write_stdout never failed }
 
-  if not Terminal.is_terminal(:input) { return @print_piped_answer(typed) }
-
-  // A write for each line would be slow, so only a terminal gets them one at a time.
-  batch_bytes = if Terminal.is_terminal(:output) { 0 } else { pipeline.batch_bytes }
-  sockets.receive_signals([:int], ctrl_c => {
-    var pending = ""
-    {
-      next = @answer(typed, line => {
-        pending.add("{line}\n")
-        write_and_check(edit pending, batch_bytes, ctrl_c)
-      })
-
-      write_and_check(edit pending, 0, ctrl_c)
-      next
-    } catch Canceled(_) {
-      write_interrupted(pending)
-      Next.carry_on
-    }
-  })
+  output.write_answer(batch => @answer_into(edit batch, typed))
 }
 
-fn Shell.print_piped_answer(self, typed: Command) -> Next {
-  var batch = pipeline.Batch.new()
-  {
-    next = @answer(typed, line => batch.print(line))
-    batch.finish()
-    next
-  } catch Canceled(_) {
-    // This comes first, so that the program still ends if nobody reads standard error.
-    Signals.exit_with_signal(:int)
-    warn_interrupted()
-    Next.stop
-  }
-}
+fn Shell.answer_into(self, edit batch: output.Batch, typed: Command) -> Next {
+  claim if succeeds or fails output.Interrupted(_) { io.write_stdout never failed }
 
-// A terminal has just echoed ^C, perhaps in the middle of a row.
-fn warn_interrupted() {
-  io.print_error(if Terminal.is_terminal(:error) { "\n{interrupted}" } else { interrupted })
-}
-
-// Writes the pending lines if they have more than this many bytes, and fails after a Ctrl-C.
-//
-// Even the last line is checked, since at Ctrl-C a terminal throws away what it hasn't shown yet.
-fn write_and_check(edit pending: Text, batch_bytes: Int, ctrl_c: sockets.SignalQueue) {
-  if pending.size > batch_bytes {
-    io.write_stdout(pending) catch e {
-      if ctrl_c.next(wait: pipeline.signal_delay) is not none { warn_interrupted() }
-      pipeline.quit_for_lost_output(e)
-    }
-
-    pending.clear()
-  }
-
-  if ctrl_c.next(wait: 0s) is not none { fail Canceled {} }
-}
-
-fn write_interrupted(pending: Str) {
-  // Ctrl-C also ends a relay such as tee, and then nothing would show what's printed.
-  is_relayed = is_output_relayed()
-  if is_relayed { warn_interrupted() }
-
-  io.write_stdout("{pending}\n{interrupted}\n") catch e {
-    if not is_relayed { warn_interrupted() }
-    pipeline.quit_for_lost_output(e)
-  }
+  @answer(typed, line => batch.print(line))
 }
 
 fn Shell.answer<E>(self, typed: Command, print: fn(Str) fails E) -> Next {

@@ -1,3 +1,4 @@
+import sockets { Signals }
 import unix { FakeTerminal }
 import ./trace { Packet }
 
