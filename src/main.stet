@@ -56,8 +56,8 @@ fn warn_of_heading(file: cli.File, line_number: Int) {
   Log.line("burst: {system.unquoted_line(file.text())}: line {line_number} was taken as a heading")
 }
 
-spec fn was_loaded(file: cli.File, loaded: Trace) -> Bool {
-  any load_trace(source) returned found { source == file and found == loaded }
+spec fn was_loaded(file: cli.File, trace: Trace) -> Bool {
+  any load_trace(source) returned found { source == file and found == trace }
 }
 
 fn load_traces(files: [cli.File]) -> Map<Text, Trace> {
@@ -65,7 +65,7 @@ fn load_traces(files: [cli.File]) -> Map<Text, Trace> {
   claim if succeeds {
     result.size == files.size
       and names.for_files(files.map(file => copy file.text())) == result.keys()
-      and every i, loaded in result.values() { was_loaded(files[i], loaded) }
+      and every i, trace in result.values() { was_loaded(files[i], trace) }
   }
 
   claim if fails {

@@ -138,11 +138,11 @@ fn Shell.answer_into(self, edit batch: output.Batch, typed: Command) -> Next {
 
 fn Shell.answer<E>(self, typed: Command, print: fn(Str) fails E) -> Next {
   // A report is for a trace that was asked for, under its own name, and answers what was typed.
-  claim before report.write(name, loaded, question, _) {
+  claim before report.write(name, trace, question, _) {
     typed is :ask(asked, chosen)
       and question == asked
       and (chosen is none or chosen == name)
-      and @traces.get(name) == loaded
+      and @traces.get(name) == trace
   }
 
   // Each of those is answered, once.
@@ -158,8 +158,8 @@ fn Shell.answer<E>(self, typed: Command, print: fn(Str) fails E) -> Next {
     :keyword(:traces) => @list_traces(print)
     :keyword(:help) => print(command.help)
     :keyword(:quit) => return :stop
-    :ask(question, chosen) => for name, loaded in @traces {
-      if chosen is none or chosen == name { report.write(name, loaded, question, print) }
+    :ask(question, chosen) => for name, trace in @traces {
+      if chosen is none or chosen == name { report.write(name, trace, question, print) }
     }
   }
 
@@ -167,5 +167,5 @@ fn Shell.answer<E>(self, typed: Command, print: fn(Str) fails E) -> Next {
 }
 
 fn Shell.list_traces<E>(self, print: fn(Str) fails E) {
-  for name, loaded in @traces { print("{name}: {loaded.summary()}") }
+  for name, trace in @traces { print("{name}: {trace.summary()}") }
 }

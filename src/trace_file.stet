@@ -1,13 +1,13 @@
-// Reads a trace from its file, a buffer at a time.
+// Reads a trace from its file.
 part proofs/heading, proofs/trace_file
 
 import io
-import system
 import ./heading { is_doubtful, is_heading }
 import ./heading_format {
   as_ascii, columns_in, has_digits, has_letters, is_digit, is_letter, reads_as_heading,
   reads_as_name, names_columns, with_names_whole,
 }
+import ./lines { Lines }
 import ./trace { Packet, Problem, Trace, read_content }
 import ./trace_format {
   are_valid_from_top, are_valid_lines, content_of, is_empty_line, is_heading_line, form_a_trace,
@@ -27,11 +27,7 @@ pub fn BadLine.message(self) -> Text {
   "line {@number}: {@problem.message}{advice}"
 }
 
-const byte_order_mark: [u8] = [0xef, 0xbb, 0xbf]
-
 // Fails with `changed` if another program writes to the file meanwhile.
-//
-// This finds the lines itself, because a proof can't follow `each_line`.
 pub fn read(path: Path) -> Loaded {
   claim never uses files except [files.read]
 
@@ -56,99 +52,86 @@ pub fn read(path: Path) -> Loaded {
 
   file = io.open(path)
   at_start = file.stat()
-  var input = file.reader(), loaded = Trace.new(), number = 1, doubtful_line: Int? = none
-  _ = input.fill(byte_order_mark.size)
-  if input.buffered().starts_with(byte_order_mark) { input.skip(byte_order_mark.size) }
+  var lines = Lines.new(file)
+  var loaded = read_top(edit lines)
+  read_rest(edit lines, edit loaded.trace)
 
-  var is_at_top = true    // The lines so far are all blank or comments.
-  var searched: Size = 0  // This much of the current line is known to have no LF.
-  loop {
-    invariant input.name == path.display() and input.end == system.no_limit
-    invariant searched <= input.buffered().size
-    invariant every i in 0..searched { input.buffered()[i] != '\n' }
-    invariant every contents: List<u8> {
-      if io.holds(path.display(), contents) {
-        is_read_up_to(contents, input.position(), loaded.packets, is_at_top)
-      }
-    }
+  // A pipe is written to as it's read, but that can't change what has been read.
+  if at_start.kind is :file and file.stat() != at_start { fail file.error(:changed) }
 
-    invariant if is_at_top { doubtful_line is none }
-    invariant every contents: List<u8> {
-      if io.holds(path.display(), contents) {
-        doubtful_line_in(lines_of(contents), 1)
-          == if is_at_top {
-            doubtful_line_from(contents, input.position(), number)
-          } else {
-            doubtful_line
-          }
-      }
-    }
-
-    is_last = input.fill(searched + 1) == searched
-    searched += input.buffered()[searched..].find_or_end('\n')
-    if searched == input.buffered().size and not is_last { continue }
-
-    line = input.buffered()[..searched]
-    prove every contents: List<u8> {
-      if io.holds(path.display(), contents) {
-        is_line_at(contents, input.position(), line, is_last)
-      }
-    }
-
-    prove every contents: List<u8> {
-      if io.holds(path.display(), contents) {
-        follows_from_line(contents, input.position(), loaded.packets, is_at_top, line, is_last)
-      }
-    } by {
-      one_more_line(contents, input.position(), loaded.packets, is_at_top, line, is_last)
-    }
-
-    prove every contents: List<u8> {
-      if io.holds(path.display(), contents) {
-        follows_at_top(contents, input.position(), number, line, is_last)
-      }
-    } by {
-      one_more_at_top(contents, input.position(), number, line, is_last)
-    }
-
-    is_first = is_at_top
-    is_in_doubt = take_line(edit loaded, line, edit is_at_top) catch problem {
-      fail BadLine { number, problem, is_first }
-    }
-
-    if is_in_doubt { doubtful_line = number }
-    if is_last {
-      // A pipe is written to as it's read, but that can't change what has been read.
-      if at_start.kind is :file and file.stat() != at_start { fail file.error(:changed) }
-      return Loaded { trace: loaded, doubtful_line }
-    }
-
-    input.skip(searched + 1)
-    searched = 0
-    number += 1
-  }
+  loaded
 }
 
-// Adds the line's packet, if it has one. The first line with any content may be a heading instead.
-// Returns whether it was a doubtful one.
-fn take_line(edit loaded: Trace, line: [u8], edit is_at_top: Bool) -> Bool {
-  claim succeeds
-    == (is_allowed(line, old is_at_top) and form_a_trace(old loaded.packets + packets_on(line)))
-  claim if succeeds {
-    loaded.packets == old loaded.packets + packets_on(line)
-      and is_at_top == (old is_at_top and is_empty_line(line))
-      and result == (old is_at_top and is_doubtful_line(line))
+// Reads through the first line that isn't blank or a comment, which is a heading or a packet.
+fn read_top(edit lines: Lines) -> Loaded {
+  proved require lines.number == 0
+  claim lines.name() == (old lines).name()
+  claim every contents: List<u8> {
+    if succeeds and io.holds(lines.name(), contents) {
+      is_top_of((old lines).unread(contents), result, lines.unread(contents))
+    }
   }
 
-  proof a_packet_is_no_heading(content_of(line))
-  if is_at_top {
-    content = read_content(line)
-    if content.is_empty() { return false }
-
-    is_at_top = false
-    if is_heading(content) { return is_doubtful(content) }
+  claim every contents: List<u8> {
+    if fails BadLine(_) and io.holds(lines.name(), contents) {
+      not are_valid_from_top((old lines).unread(contents))
+    }
   }
 
-  loaded.add_line(line)
-  false
+  while lines.advance() {
+    invariant lines.name() == (old lines).name()
+    invariant every contents: List<u8> {
+      if io.holds(lines.name(), contents) {
+        load_alike((old lines).unread(contents), lines.unread(contents), lines.number + 1)
+      }
+    }
+
+    {
+      content = read_content(lines.current())
+      if content.is_empty() { continue }
+
+      proof a_packet_is_no_heading(content)
+      var trace = Trace.new()
+      if is_heading(content) {
+        doubtful_line = if is_doubtful(content) { lines.number } else { none }
+        return Loaded { trace, doubtful_line }
+      }
+
+      trace.add_line(lines.current())
+      return Loaded { trace, doubtful_line: none }
+    } catch problem {
+      fail BadLine { number: lines.number, problem, is_first: true }
+    }
+  }
+
+  Loaded { trace: Trace.new(), doubtful_line: none }
+}
+
+// Adds the packets on the lines that are left.
+fn read_rest(edit lines: Lines, edit trace: Trace) {
+  claim every contents: List<u8> {
+    if io.holds(lines.name(), contents) {
+      rest = (old lines).unread(contents)
+      packets = old trace.packets + packets_of(rest)
+      (if succeeds { are_valid_lines(rest) and trace.packets == packets })
+        and if fails BadLine(_) { not (are_valid_lines(rest) and form_a_trace(packets)) }
+    }
+  }
+
+  claim lines.name() == (old lines).name()
+
+  while lines.advance() {
+    invariant lines.name() == (old lines).name()
+    invariant every contents: List<u8> {
+      if io.holds(lines.name(), contents) {
+        (all, rest) = ((old lines).unread(contents), lines.unread(contents))
+        are_valid_lines(all) == are_valid_lines(rest)
+          and old trace.packets + packets_of(all) == trace.packets + packets_of(rest)
+      }
+    }
+
+    trace.add_line(lines.current()) catch problem {
+      fail BadLine { number: lines.number, problem, is_first: false }
+    }
+  }
 }
