@@ -1,11 +1,9 @@
 // What can be typed at the prompt: a question with an optional trace's name, or a keyword.
 part proofs/command
 
-import ./fixed_point { Scale }
-import ./notation { after_question, after_rate, after_size, asks_for }
+import ./amount { Amount }
+import ./notation { after_amount, after_question, asks_for }
 import ./question { Question }
-import ./rate as rates
-import ./size as sizes
 
 pub type Keyword = traces | help | quit
 
@@ -74,48 +72,36 @@ fn read_question(line: Str) -> (Question, Str) {
 
   (word, after_word) = next_field(line.trim_start(), spaces)
   if word == "burst" {
-    (depth, rest) = read_size(after_word)
+    (depth, rest) = read_amount(after_word, :size)
     return (:rate_for(depth), rest)
   }
 
   if word == "check" {
-    (rate, after_the_rate) = read_rate(after_word)
-    (depth, rest) = read_size(after_the_rate)
+    (rate, after_the_rate) = read_amount(after_word, :rate)
+    (depth, rest) = read_amount(after_the_rate, :size)
     return (:check(rate, depth), rest)
   }
 
-  (rate, rest) = read_rate(line)
+  (rate, rest) = read_amount(line, :rate)
   (:depth_at(rate), rest)
 }
 
-fn read_rate(text: Str) -> (u64, Str) {
-  claim if succeeds { after_rate(text, result.0) == result.1.bytes }
-  claim every rate: u64 {
-    if after_rate(text, rate) is not none { succeeds and result.0 == rate }
+fn read_amount(text: Str, amount: Amount) -> (u64, Str) {
+  claim if succeeds { after_amount(text, amount, result.0) == result.1.bytes }
+  claim every value: u64 {
+    if after_amount(text, amount, value) is not none { succeeds and result.0 == value }
   }
 
   Fields { number, unit, rest } = split(text)
   if number.is_empty() {
-    fail Malformed { message: "type a rate such as 10 Mbit/s, or help" }
+    fail Malformed { message: "type a {amount.name} such as {amount.example}, or help" }
   }
 
-  rate = rates.parse(number, unit) catch problem { fail Malformed { message: problem.message } }
-  (rate, rest)
-}
-
-fn read_size(text: Str) -> (u64, Str) {
-  claim if succeeds { after_size(text, result.0) == result.1.bytes }
-  claim every size: u64 {
-    if after_size(text, size) is not none { succeeds and result.0 == size }
+  value = amount.parse(number, unit) catch problem {
+    fail Malformed { message: problem.message(amount) }
   }
 
-  Fields { number, unit, rest } = split(text)
-  if number.is_empty() {
-    fail Malformed { message: "type a size such as 4 kB, or help" }
-  }
-
-  size = sizes.parse(number, unit) catch problem { fail Malformed { message: problem.message } }
-  (size, rest)
+  (value, rest)
 }
 
 // Each candidate would replace the line from the byte at `start` to its end.
@@ -126,8 +112,7 @@ pub data Completions { start: Size, candidates: List<Text> }
 pub fn complete(line: Str, names: [Text]) -> Completions {
   match last_part(line) {
     :word(begun) => finish(line, begun, first_words())
-    :amount(amount, number, begun) =>
-      finish(line, begun, amount.unit_symbols().filter(symbol => amount.accepts(number, symbol)))
+    :amount(amount, number, begun) => finish(line, begun, amount.symbols_for(number))
     :name(begun) => finish(line, begun, names)
     :after_mistake => finish(line, "", [])
   }
@@ -151,7 +136,7 @@ pub fn has_mistake(line: Str, names: [Text]) -> Bool {
   _ = parse(line, names) catch _ {
     // A number may need more digits before any unit fits it.
     if last_part(line) is :amount(amount, number, "") and line.ends_with(number) {
-      return not amount.unit_scales().any(scale => fixed_point.can_finish(number, scale))
+      return not amount.can_start_with(number)
     }
 
     return complete(line, names).candidates.is_empty()
@@ -185,24 +170,6 @@ fn last_part_of(text: Str, amounts: [Amount]) -> Part {
   }
 
   :name(unread)
-}
-
-type Amount = rate | size
-
-fn Amount.accepts(self, number: Str, unit: Str) -> Bool {
-  _ = (if self is :rate { rates.parse(number, unit) } else { sizes.parse(number, unit) }) catch _ {
-    return false
-  }
-
-  true
-}
-
-fn Amount.unit_symbols(self) -> List<Text> {
-  if self is :rate { rates.unit_symbols() } else { sizes.unit_symbols() }
-}
-
-fn Amount.unit_scales(self) -> List<Scale> {
-  if self is :rate { rates.unit_scales() } else { sizes.unit_scales() }
 }
 
 // The space after the number is optional.

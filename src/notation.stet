@@ -1,5 +1,6 @@
 // What numbers, rates and sizes mean as people write them, for the claims about reading and
 // printing them. None of this is built, and its arithmetic is exact.
+import ./amount { Amount }
 import ./question { Question }
 
 pub spec fn are_digits(text: [u8]) -> Bool {
@@ -21,7 +22,7 @@ pub spec fn spells(text: [u8], numerator: Int, denominator: Int) -> Bool {
 }
 
 // The bits per second in one of this unit, if it is one.
-pub spec fn bits_per_second(symbol: [u8]) -> Int? {
+spec fn bits_per_second(symbol: [u8]) -> Int? {
   if symbol.size == 0 { return none }
   (scale, base) = match symbol[0] {
     'k' => (1000, symbol[1..])
@@ -34,13 +35,8 @@ pub spec fn bits_per_second(symbol: [u8]) -> Int? {
   if base == "bit/s" or base == "bps" { scale } else if base == "B/s" { 8 * scale } else { none }
 }
 
-// Whether the number times its unit is exactly `rate` bits per second.
-pub spec fn spells_rate(number: [u8], symbol: [u8], rate: Int) -> Bool {
-  bits_per_second(symbol) is some(bits) and spells(number, rate, bits)
-}
-
 // The bytes in one of this unit, if it is one.
-pub spec fn bytes_per_unit(symbol: [u8]) -> Int? {
+spec fn bytes_per_unit(symbol: [u8]) -> Int? {
   if symbol == "B" or symbol == "bytes" { return 1 }
   if symbol == "kB" { return 1000 }
   if symbol == "MB" { return 1000 * 1000 }
@@ -51,9 +47,16 @@ pub spec fn bytes_per_unit(symbol: [u8]) -> Int? {
   none
 }
 
-// Whether the number times its unit is exactly `size` bytes.
-pub spec fn spells_size(number: [u8], symbol: [u8], size: Int) -> Bool {
-  bytes_per_unit(symbol) is some(bytes) and spells(number, size, bytes)
+pub spec fn scale_of(amount: Amount, symbol: [u8]) -> Int? {
+  match amount {
+    :rate => bits_per_second(symbol)
+    :size => bytes_per_unit(symbol)
+  }
+}
+
+// Whether the number times its unit is exactly `value` bits per second, or bytes.
+pub spec fn spells_amount(amount: Amount, number: [u8], symbol: [u8], value: Int) -> Bool {
+  scale_of(amount, symbol) is some(scale) and spells(number, value, scale)
 }
 
 const number_bytes = ascii_set("0123456789.")
@@ -68,15 +71,10 @@ pub spec fn fields_of(line: [u8]) -> ([u8], [u8], [u8]) {
   (text[..number_end], after_number[..unit_end], after_number[unit_end..].trim_start_chars(spaces))
 }
 
-// If the text starts with this rate, what follows it.
-pub spec fn after_rate(text: [u8], rate: Int) -> [u8]? {
+// If the text starts with this rate or size, what follows it.
+pub spec fn after_amount(text: [u8], amount: Amount, value: Int) -> [u8]? {
   (number, unit, rest) = fields_of(text)
-  if spells_rate(number, unit, rate) { rest } else { none }
-}
-
-pub spec fn after_size(text: [u8], size: Int) -> [u8]? {
-  (number, unit, rest) = fields_of(text)
-  if spells_size(number, unit, size) { rest } else { none }
+  if spells_amount(amount, number, unit, value) { rest } else { none }
 }
 
 // If the line's first word is this one, what follows it.
@@ -88,9 +86,12 @@ pub spec fn after_word(line: [u8], word: [u8]) -> [u8]? {
 
 pub spec fn after_question(line: [u8], question: Question) -> [u8]? {
   match question {
-    :depth_at(rate) => after_rate(line, rate)
-    :rate_for(depth) => after_size(try after_word(line, "burst"), depth)
-    :check(rate, depth) => after_size(try after_rate(try after_word(line, "check"), rate), depth)
+    :depth_at(rate) => after_amount(line, :rate, rate)
+    :rate_for(depth) => after_amount(try after_word(line, "burst"), :size, depth)
+    :check(rate, depth) => {
+      after_rate = try after_amount(try after_word(line, "check"), :rate, rate)
+      after_amount(after_rate, :size, depth)
+    }
   }
 }
 

@@ -4,12 +4,12 @@ must not panic
 part proofs/report
 
 import u128 { U128 }
+import ./amount { format_rate }
 import ./bucket { Drop }
 import ./fixed_point
 import ./notation { spells }
 import ./policer { microbits_in }
 import ./question { Question }
-import ./rate as rates
 import ./report_format { counted, is_check_line, is_depth_line, is_rate_line, is_row }
 import ./trace { Trace }
 
@@ -47,7 +47,7 @@ fn write_depth<E>(name: Str, trace: Trace, rate: u64, print: fn(Str) fails E) {
       line,
       emit.calls.size,
       name,
-      rates.format(rate),
+      format_rate(rate),
       trace.packets,
       bucket.size_for(trace, rate),
     )
@@ -58,7 +58,7 @@ fn write_depth<E>(name: Str, trace: Trace, rate: u64, print: fn(Str) fails E) {
   }
 
   sizing = bucket.size_for(trace, rate)
-  answer = "{name} at {rates.format(rate)} needs a burst of {in_units(sizing.depth, "byte")}."
+  answer = "{name} at {format_rate(rate)} needs a burst of {in_units(sizing.depth, "byte")}."
   emit(answer, print)
 
   packets = in_units(u64(trace.packets.size), "packet")
@@ -93,12 +93,12 @@ fn write_rate<E>(name: Str, trace: Trace, depth: u64, print: fn(Str) fails E) {
       print,
     )
     :at_least(rate, drops) => {
-      answer = "{subject} needs a rate of {rates.format(rate)}."
+      answer = "{subject} needs a rate of {format_rate(rate)}."
       emit(answer, print)
       if rate == 0 { return }
 
       packets = in_units(u64(trace.packets.size), "packet")
-      emit("A rate of {rates.format(rate - 1)} drops {drops.size} of {packets}:", print)
+      emit("A rate of {format_rate(rate - 1)} drops {drops.size} of {packets}:", print)
       write_table(trace, drops, print)
       if drops.size > rows_on_a_screen { emit(answer, print) }
     }
@@ -114,7 +114,7 @@ fn write_check<E>(name: Str, trace: Trace, rate: u64, depth: u64, print: fn(Str)
       line,
       emit.calls.size,
       name,
-      rates.format(rate),
+      format_rate(rate),
       depth,
       trace.packets,
       bucket.check(trace, rate, depth),
@@ -128,7 +128,7 @@ fn write_check<E>(name: Str, trace: Trace, rate: u64, depth: u64, print: fn(Str)
     }
   }
 
-  subject = "{name} at {rates.format(rate)} with a burst of {in_units(depth, "byte")}"
+  subject = "{name} at {format_rate(rate)} with a burst of {in_units(depth, "byte")}"
   match bucket.check(trace, rate, depth) {
     :passes(spare) =>
       emit("{subject} passes every packet, with {in_units(spare, "byte")} to spare.", print)

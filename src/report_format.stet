@@ -1,8 +1,8 @@
 // What the lines of a report have to say, for the claims in report.stet. None of this is built.
+import ./amount { format_rate }
 import ./bucket { Drop, RateNeeded, Sizing, Verdict }
 import ./notation { spells }
 import ./policer { microbits_in }
-import ./rate as rates
 import ./trace { Packet }
 
 // Whether this is the right line at this position in the answer to a rate. The first line may be
@@ -43,11 +43,11 @@ pub spec fn is_rate_line(
           + counted(least_depth, "byte")
           + "."
     :at_least(rate, drops) => if at == 0 or (rate > 0 and at == 3 + drops.size) {
-      line == subject + " needs a rate of " + rates.format(rate) + "."
+      line == subject + " needs a rate of " + format_rate(rate) + "."
     } else if rate == 0 {
       false
     } else if at == 1 {
-      line == "A rate of " + rates.format(rate - 1) + drops_of(drops, packets) + ":"
+      line == "A rate of " + format_rate(rate - 1) + drops_of(drops, packets) + ":"
     } else {
       is_table_line(line, at - 2, packets, drops)
     }
