@@ -7,6 +7,12 @@ import ./question { Question }
 
 pub type Keyword = traces | help | quit
 
+// The words that start a question, and what follows each. A plain rate has no word.
+table Verb | amounts: List<Amount> {
+  burst    | [:size]
+  check    | [:rate, :size]
+}
+
 // A question with no name is for every trace.
 pub type Command = blank | keyword(Keyword) | ask(Question, name: Text?)
 
@@ -71,19 +77,21 @@ fn read_question(line: Str) -> (Question, Str) {
   }
 
   (word, after_word) = next_field(line.trim_start(), spaces)
-  if word == "burst" {
-    (depth, rest) = read_amount(after_word, :size)
-    return (:rate_for(depth), rest)
+  match Verb.from_name(word) {
+    none => {
+      (rate, rest) = read_amount(line, :rate)
+      (:depth_at(rate), rest)
+    }
+    some(:burst) => {
+      (depth, rest) = read_amount(after_word, :size)
+      (:rate_for(depth), rest)
+    }
+    some(:check) => {
+      (rate, after_rate) = read_amount(after_word, :rate)
+      (depth, rest) = read_amount(after_rate, :size)
+      (:check(rate, depth), rest)
+    }
   }
-
-  if word == "check" {
-    (rate, after_the_rate) = read_amount(after_word, :rate)
-    (depth, rest) = read_amount(after_the_rate, :size)
-    return (:check(rate, depth), rest)
-  }
-
-  (rate, rest) = read_amount(line, :rate)
-  (:depth_at(rate), rest)
 }
 
 fn read_amount(text: Str, amount: Amount) -> (u64, Str) {
@@ -119,7 +127,7 @@ pub fn complete(line: Str, names: [Text]) -> Completions {
 }
 
 fn first_words() -> List<Text> {
-  ["burst", "check"] + Keyword.all.map(keyword => copy keyword.name)
+  Verb.all.map(verb => copy verb.name) + Keyword.all.map(keyword => copy keyword.name)
 }
 
 fn finish(line: Str, begun: Str, words: [Text]) -> Completions {
@@ -152,11 +160,8 @@ fn last_part(line: Str) -> Part {
   (word, after_word) = next_field(line.trim_start(), spaces)
   if word == line.trim_start() and split(word).number.is_empty() { return :word(word) }
 
-  match word {
-    "burst" => last_part_of(after_word, [:size])
-    "check" => last_part_of(after_word, [:rate, :size])
-    else => last_part_of(line, [:rate])
-  }
+  verb = Verb.from_name(word) else return last_part_of(line, [:rate])
+  last_part_of(after_word, verb.amounts)
 }
 
 // The text should be these amounts, and then a name.
