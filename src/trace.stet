@@ -80,8 +80,8 @@ fn parse_packet(content: [u8]) -> Packet {
   Packet { time, size }
 }
 
-const blanks = ascii_set(" \t")
-const separators = ascii_set(" \t,")
+pub const blanks = ascii_set(" \t")
+pub const separators = ascii_set(" \t,")
 
 fn two_fields(content: [u8]) -> ([u8], [u8])? {
   end = try content.find_in(separators)
