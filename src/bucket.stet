@@ -18,10 +18,10 @@ const microbits_per_byte = 8_000_000
 pub data Drop { index: Size, shortfall: U128 }
 
 // `depth` is in bytes, and `drops` are the packets that a bucket one byte smaller drops.
-pub data Sizing { depth: u64, drops: List<Drop> }
+pub data DepthNeeded { depth: u64, drops: List<Drop> }
 
 // Finds the smallest bucket that passes the trace at `rate` bits per second.
-pub fn size_for(trace: Trace, rate: u64) -> Sizing {
+pub fn depth_for(trace: Trace, rate: u64) -> DepthNeeded {
   require not trace.packets.is_empty()
   claim terminates
 
@@ -42,7 +42,7 @@ pub fn size_for(trace: Trace, rate: u64) -> Sizing {
 
   depth = smallest_depth(trace, rate)
   proof peak_decides_every_depth(trace.packets, rate, depth)
-  Sizing { depth, drops: police(trace, rate, depth - 1).drops }
+  DepthNeeded { depth, drops: police(trace, rate, depth - 1).drops }
 }
 
 pub type RateNeeded =
@@ -147,7 +147,7 @@ pub fn check(trace: Trace, rate: u64, depth: u64) -> Verdict {
   claim (result is :passes(_)) == passes(trace.packets, rate, depth)
 
   // What's left without the spare bytes is just what a plain rate asks for.
-  claim if result is :passes(spare) { depth - spare == size_for(trace, rate).depth }
+  claim if result is :passes(spare) { depth - spare == depth_for(trace, rate).depth }
   claim if result is :loses(losses) {
     not losses.drops.is_empty() and are_the_losses(losses, trace.packets, rate, depth)
   }
@@ -160,11 +160,11 @@ pub fn check(trace: Trace, rate: u64, depth: u64) -> Verdict {
 // The three answers never contradict each other about whether a policer passes a trace.
 pub proof fn answers_agree(trace: Trace, rate: u64, depth: u64) {
   require not trace.packets.is_empty()
-  claim (check(trace, rate, depth) is :passes(_)) == (size_for(trace, rate).depth <= depth)
+  claim (check(trace, rate, depth) is :passes(_)) == (depth_for(trace, rate).depth <= depth)
   claim (check(trace, rate, depth) is :passes(_))
     == (rate_for(trace, depth) is :at_least(least, _) and least <= rate)
 
-  needed = size_for(trace, rate).depth
+  needed = depth_for(trace, rate).depth
   if needed <= depth { more_still_passes(trace, rate, needed, rate, depth) }
   if rate_for(trace, depth) is :at_least(least, _) and least <= rate {
     more_still_passes(trace, least, depth, rate, depth)

@@ -10,32 +10,32 @@ fn trace_of(arrivals: [(u64, u64)]) -> Trace {
 fn drop(index: Size, shortfall: u64) -> Drop { Drop { index, shortfall: U128 { low: shortfall } } }
 
 test "one packet needs its own size, at any rate" (time: u64, rate: u64) {
-  expect size_for(trace_of([(time, 1500)]), rate)
-    == Sizing { depth: 1500, drops: [drop(0, 8_000_000)] }
+  expect depth_for(trace_of([(time, 1500)]), rate)
+    == DepthNeeded { depth: 1500, drops: [drop(0, 8_000_000)] }
 }
 
 test "packets that arrive together need their total" {
-  expect size_for(trace_of([(7, 100), (7, 200)]), terabit)
-    == Sizing { depth: 300, drops: [drop(1, 8_000_000)] }
+  expect depth_for(trace_of([(7, 100), (7, 200)]), terabit)
+    == DepthNeeded { depth: 300, drops: [drop(1, 8_000_000)] }
 }
 
 test "a fraction of a byte needs a whole one" {
   // In a microsecond, 1 bit/s earns one microbit, and 7,999,999 bit/s just misses a byte.
   link = trace_of([(0, 100), (1, 100)])
-  expect size_for(link, 1) == Sizing { depth: 200, drops: [drop(1, 7_999_999)] }
-  expect size_for(link, 7_999_999) == Sizing { depth: 200, drops: [drop(1, 1)] }
-  expect size_for(link, 8_000_000) == Sizing { depth: 199, drops: [drop(1, 8_000_000)] }
+  expect depth_for(link, 1) == DepthNeeded { depth: 200, drops: [drop(1, 7_999_999)] }
+  expect depth_for(link, 7_999_999) == DepthNeeded { depth: 200, drops: [drop(1, 1)] }
+  expect depth_for(link, 8_000_000) == DepthNeeded { depth: 199, drops: [drop(1, 8_000_000)] }
 }
 
 test "a dropped packet leaves its tokens for the next" {
   // The last two packets are both at the peak, but only the first of them is dropped.
   link = trace_of([(0, 100), (0, 100), (100, 100)])
-  expect size_for(link, 8_000_000) == Sizing { depth: 200, drops: [drop(1, 8_000_000)] }
+  expect depth_for(link, 8_000_000) == DepthNeeded { depth: 200, drops: [drop(1, 8_000_000)] }
 }
 
 test "days of silence at a terabit fill the bucket, and no more" {
   link = trace_of([(0, 9000), (30 * day, 9000), (30 * day, 9000)])
-  expect size_for(link, terabit) == Sizing { depth: 18_000, drops: [drop(2, 8_000_000)] }
+  expect depth_for(link, terabit) == DepthNeeded { depth: 18_000, drops: [drop(2, 8_000_000)] }
 }
 
 test "a single microbit still counts after days at nearly a terabit" {
@@ -44,15 +44,15 @@ test "a single microbit still counts after days at nearly a terabit" {
   link = trace_of([(0, u64(size)), (3 * day + 1, u64(size))])
   earned = (i128(terabit) - 1) * (3 * day + 1)
   expect earned % 8_000_000 == 7_999_999
-  expect size_for(link, terabit - 1)
-    == Sizing { depth: u64(2 * size - earned / 8_000_000), drops: [drop(1, 1)] }
+  expect depth_for(link, terabit - 1)
+    == DepthNeeded { depth: u64(2 * size - earned / 8_000_000), drops: [drop(1, 1)] }
 }
 
 test "the largest times, sizes and rates" {
   most = u64.max_value()
   link = trace_of([(0, most - 1), (most, 1)])
-  expect size_for(link, 0) == Sizing { depth: most, drops: [drop(1, 8_000_000)] }
-  expect size_for(link, most) == Sizing { depth: most - 1, drops: [drop(0, 8_000_000)] }
+  expect depth_for(link, 0) == DepthNeeded { depth: most, drops: [drop(1, 8_000_000)] }
+  expect depth_for(link, most) == DepthNeeded { depth: most - 1, drops: [drop(0, 8_000_000)] }
 }
 
 // A policer as a textbook gives it, which counts the tokens that are in the bucket.
@@ -73,11 +73,11 @@ fn model_drops(packets: [Packet], rate: u64, depth: i128) -> List<Drop> {
 }
 
 fn expect_model_agrees(link: Trace, rate: u64) {
-  sizing = size_for(link, rate)
-  expect model_drops(link.packets, rate, sizing.depth).is_empty()
-  expect model_drops(link.packets, rate, sizing.depth - 1) == sizing.drops
-  expect not sizing.drops.is_empty()
-  expect link.packets.all(packet => packet.size <= sizing.depth)
+  needed = depth_for(link, rate)
+  expect model_drops(link.packets, rate, needed.depth).is_empty()
+  expect model_drops(link.packets, rate, needed.depth - 1) == needed.drops
+  expect not needed.drops.is_empty()
+  expect link.packets.all(packet => packet.size <= needed.depth)
 }
 
 // Every trace of four packets, with gaps of 0 to 2 microseconds and sizes of 1 to 3 bytes.
@@ -137,10 +137,10 @@ fn expect_rate_agrees(link: Trace, depth: u64) {
   match rate_for(link, depth) {
     :at_least(rate, drops) => {
       expect model_drops(link.packets, rate, depth).is_empty()
-      expect size_for(link, rate).depth <= depth
+      expect depth_for(link, rate).depth <= depth
       if rate > 0 {
         expect not drops.is_empty() and drops == model_drops(link.packets, rate - 1, depth)
-        expect size_for(link, rate - 1).depth > depth
+        expect depth_for(link, rate - 1).depth > depth
       }
     }
     :no_rate(least_depth) => {
@@ -186,7 +186,7 @@ test "a check of the largest sizes" {
 fn expect_check_agrees(link: Trace, rate: u64, depth: u64) {
   drops = model_drops(link.packets, rate, depth)
   match check(link, rate, depth) {
-    :passes(spare) => expect drops.is_empty() and depth - spare == size_for(link, rate).depth
+    :passes(spare) => expect drops.is_empty() and depth - spare == depth_for(link, rate).depth
     :loses(losses) => {
       expect not drops.is_empty() and losses.drops == drops
       expect losses.bytes == drops.sum(each_drop => link.packets[each_drop.index].size)

@@ -1,6 +1,7 @@
 // burst TRACE...
 //
-// Loads the traces, and then answers each rate that's typed.
+// Loads the traces, and then answers commands about them, whether typed or piped: the burst that a
+// rate needs, the rate that a burst needs, or what a policer with both drops.
 must be proved
 
 import cli

@@ -10,7 +10,7 @@ import ./fixed_point
 import ./notation { spells }
 import ./policer { microbits_in }
 import ./question { Question }
-import ./report_format { counted, is_check_line, is_depth_line, is_rate_line, is_row }
+import ./report_format { is_check_line, is_depth_line, is_rate_line, is_row, quantity }
 import ./trace { Trace }
 
 // A longer list scrolls the answer off a small screen, so the answer is repeated after it.
@@ -41,7 +41,7 @@ pub fn write<E>(name: Str, trace: Trace, question: Question, print: fn(Str) fail
 fn write_depth<E>(name: Str, trace: Trace, rate: u64, print: fn(Str) fails E) {
   require not trace.packets.is_empty()
 
-  // Each line says just what `size_for` found, and no line is left out.
+  // Each line says just what `depth_for` found, and no line is left out.
   claim before emit(line, _) {
     is_depth_line(
       line,
@@ -49,26 +49,26 @@ fn write_depth<E>(name: Str, trace: Trace, rate: u64, print: fn(Str) fails E) {
       name,
       format_rate(rate),
       trace.packets,
-      bucket.size_for(trace, rate),
+      bucket.depth_for(trace, rate),
     )
   }
 
   claim if succeeds {
-    emit.calls.size >= 3 + bucket.size_for(trace, rate).drops.size
+    emit.calls.size >= 3 + bucket.depth_for(trace, rate).drops.size
   }
 
-  sizing = bucket.size_for(trace, rate)
-  answer = "{name} at {format_rate(rate)} needs a burst of {in_units(sizing.depth, "byte")}."
+  needed = bucket.depth_for(trace, rate)
+  answer = "{name} at {format_rate(rate)} needs a burst of {in_units(needed.depth, "byte")}."
   emit(answer, print)
 
   packets = in_units(u64(trace.packets.size), "packet")
   emit(
-    "A burst of {in_units(sizing.depth - 1, "byte")} drops {sizing.drops.size} of {packets}:",
+    "A burst of {in_units(needed.depth - 1, "byte")} drops {needed.drops.size} of {packets}:",
     print,
   )
 
-  write_table(trace, sizing.drops, print)
-  if sizing.drops.size > rows_on_a_screen { emit(answer, print) }
+  write_table(trace, needed.drops, print)
+  if needed.drops.size > rows_on_a_screen { emit(answer, print) }
 }
 
 fn write_rate<E>(name: Str, trace: Trace, depth: u64, print: fn(Str) fails E) {
@@ -197,7 +197,7 @@ fn aligned(cells: [Text; 3], widths: [Int; 3], last: Str) -> Text {
 }
 
 fn in_units(count: u64, noun: Str) -> Text {
-  claim result == counted(count, noun)
+  claim result == quantity(count, noun)
 
   "{count} {noun}{if count == 1 { "" } else { "s" }}"
 }

@@ -1,6 +1,6 @@
 // What the lines of a report have to say, for the claims in report.stet. None of this is built.
 import ./amount { format_rate }
-import ./bucket { Drop, RateNeeded, Sizing, Verdict }
+import ./bucket { DepthNeeded, Drop, RateNeeded, Verdict }
 import ./notation { spells }
 import ./policer { microbits_in }
 import ./trace { Packet }
@@ -13,15 +13,15 @@ pub spec fn is_depth_line(
   name: [u8],
   rate: [u8],
   packets: [Packet],
-  sizing: Sizing,
+  needed: DepthNeeded,
 ) -> Bool {
-  if at == 0 or at == 3 + sizing.drops.size {
-    line == name + " at " + rate + " needs a burst of " + counted(sizing.depth, "byte") + "."
+  if at == 0 or at == 3 + needed.drops.size {
+    line == name + " at " + rate + " needs a burst of " + quantity(needed.depth, "byte") + "."
   } else if at == 1 {
     line
-      == "A burst of " + counted(sizing.depth - 1, "byte") + drops_of(sizing.drops, packets) + ":"
+      == "A burst of " + quantity(needed.depth - 1, "byte") + drops_of(needed.drops, packets) + ":"
   } else {
-    is_table_line(line, at - 2, packets, sizing.drops)
+    is_table_line(line, at - 2, packets, needed.drops)
   }
 }
 
@@ -34,13 +34,13 @@ pub spec fn is_rate_line(
   packets: [Packet],
   needed: RateNeeded,
 ) -> Bool {
-  subject = name + " with a burst of " + counted(depth, "byte")
+  subject = name + " with a burst of " + quantity(depth, "byte")
   match needed {
     :no_rate(least_depth) => at == 0
       and line
         == subject
           + " drops packets at every rate. It needs at least "
-          + counted(least_depth, "byte")
+          + quantity(least_depth, "byte")
           + "."
     :at_least(rate, drops) => if at == 0 or (rate > 0 and at == 3 + drops.size) {
       line == subject + " needs a rate of " + format_rate(rate) + "."
@@ -64,15 +64,15 @@ pub spec fn is_check_line(
   packets: [Packet],
   verdict: Verdict,
 ) -> Bool {
-  subject = name + " at " + rate + " with a burst of " + counted(depth, "byte")
+  subject = name + " at " + rate + " with a burst of " + quantity(depth, "byte")
   match verdict {
     :passes(spare) => at == 0
-      and line == subject + " passes every packet, with " + counted(spare, "byte") + " to spare."
+      and line == subject + " passes every packet, with " + quantity(spare, "byte") + " to spare."
     :loses(losses) => if at == 0 or at == 3 + losses.drops.size {
       line == subject + drops_of(losses.drops, packets) + "."
     } else if at == 1 or at == 4 + losses.drops.size {
-      bytes = counted(packets.sum(packet => packet.size), "byte")
-      run = counted(losses.longest_run, "packet")
+      bytes = quantity(packets.sum(packet => packet.size), "byte")
+      run = quantity(losses.longest_run, "packet")
       line
         == "That's "
           + signed_decimal(losses.bytes)
@@ -88,7 +88,7 @@ pub spec fn is_check_line(
 }
 
 spec fn drops_of(drops: [Drop], packets: [Packet]) -> [u8] {
-  " drops " + signed_decimal(drops.size) + " of " + counted(packets.size, "packet")
+  " drops " + signed_decimal(drops.size) + " of " + quantity(packets.size, "packet")
 }
 
 // The columns' headings come first. They say nothing about the trace, and are left to the tests.
@@ -96,7 +96,8 @@ spec fn is_table_line(line: [u8], at: Int, packets: [Packet], drops: [Drop]) -> 
   at == 0 or (drops.get(at - 1) is some(drop) and is_row(line, packets, drop))
 }
 
-pub spec fn counted(count: Int, noun: [u8]) -> [u8] {
+// What `in_units` has to write: a count with no commas, and its noun, as in "4244 bytes".
+pub spec fn quantity(count: Int, noun: [u8]) -> [u8] {
   signed_decimal(count) + " " + noun + if count == 1 { "" } else { "s" }
 }
 

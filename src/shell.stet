@@ -130,6 +130,7 @@ fn Shell.print_answer(self, typed: Command) -> Next {
   output.write_answer(batch => @answer_into(edit batch, typed))
 }
 
+// This stands apart so that it can have a claim, which `print_answer`'s proof needs.
 fn Shell.answer_into(self, edit batch: output.Batch, typed: Command) -> Next {
   claim if succeeds or fails output.Interrupted(_) { io.write_stdout never failed }
 

@@ -96,9 +96,11 @@ pub fn Trace.summary(self) -> Text {
   require not @packets.is_empty()
 
   micros = @packets[@packets.size - 1].time - @packets[0].time
-  "{counted(u64(@packets.size), "packet")}, {counted(@total_bytes, "byte")} over {"{micros}".with_commas()} us"
+  packets = in_units_with_commas(u64(@packets.size), "packet")
+  bytes = in_units_with_commas(@total_bytes, "byte")
+  "{packets}, {bytes} over {"{micros}".with_commas()} us"
 }
 
-fn counted(count: u64, noun: Str) -> Text {
+fn in_units_with_commas(count: u64, noun: Str) -> Text {
   "{"{count}".with_commas()} {noun}{if count == 1 { "" } else { "s" }}"
 }

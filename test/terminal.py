@@ -70,7 +70,7 @@ def ctrl_c_stops_a_list_on_a_dumb_terminal():
     shell.quit()
 
 
-def ctrl_c_ends_piped_commands_with_a_notice():
+def ctrl_c_ends_piped_commands_and_says_interrupted():
     shell = Session('echo "1 Gbit/s" > commands; exec "$PROGRAM" steady.txt < commands')
     shell.press(b"", b"drops 500000 of 500000 packets")
     rows = shell.press(b"\x03", b"\n" + INTERRUPTED)
@@ -78,7 +78,7 @@ def ctrl_c_ends_piped_commands_with_a_notice():
     assert os.waitpid(shell.pid, 0)[1] == signal.SIGINT
 
 
-def the_notice_outlives_a_relay_that_ctrl_c_ends():
+def interrupted_is_shown_even_if_ctrl_c_ends_the_relay():
     shell = Session('trap : INT; "$PROGRAM" steady.txt | cat')
     shell.press(b"1 Gbit/s\r", b"drops 500000 of 500000 packets")
     shell.press(b"\x03", INTERRUPTED)
@@ -201,8 +201,8 @@ write_steady_trace("steady.txt", PACKETS)
 signal.alarm(60)
 ctrl_c_stops_a_list_and_keeps_the_history()
 ctrl_c_stops_a_list_on_a_dumb_terminal()
-ctrl_c_ends_piped_commands_with_a_notice()
-the_notice_outlives_a_relay_that_ctrl_c_ends()
+ctrl_c_ends_piped_commands_and_says_interrupted()
+interrupted_is_shown_even_if_ctrl_c_ends_the_relay()
 the_prompt_stays_when_answers_go_to_a_file()
 ctrl_c_stops_a_list_that_goes_to_a_file()
 no_command_is_taken_after_one_that_a_dead_tee_lost()

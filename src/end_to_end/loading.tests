@@ -6,7 +6,7 @@ import ./helpers { answers, depth_lines, expect_refused }
 
 const last_operation = 10
 
-// Sizes the trace, and rewrites its file just before the program's file operation of this number.
+// Asks for the trace's burst, and rewrites its file just before the file operation of this number.
 fn run_during_change(before: Str, after: Str, operation: Int) -> CommandResult {
   write_file("live.csv", before)
   (ran, change) = sim.pause_at_file_operation(
