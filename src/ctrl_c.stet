@@ -6,12 +6,15 @@ import tasks
 
 const poll_interval = 100ms
 
+// Where the commands come from.
+pub type Source = keyboard | pipe_or_file
+
 // Looks out for Ctrl-C during one answer. Typed commands get it from a queue. Piped ones have no
 // queue, and are canceled by `run_piped_session`.
 pub type Watch { queue: read SignalQueue?, polled_at: MonotonicTime }
 
-pub fn watch<R: Owned>(during: fn(Watch) -> R) -> R {
-  if not Terminal.is_terminal(:input) {
+pub fn watch<R: Owned>(source: Source, during: fn(Watch) -> R) -> R {
+  if source is :pipe_or_file {
     return during(Watch { queue: none, polled_at: Clock.monotonic() })
   }
 

@@ -3,7 +3,7 @@ import io
 import sockets { Signals }
 import system
 import tasks
-import ./ctrl_c { Watch }
+import ./ctrl_c { Source, Watch }
 
 // Whether the session takes another command.
 pub type Next = carry_on | stop
@@ -21,8 +21,11 @@ const incomplete = "Interrupted, so this answer is incomplete."
 
 // Writes the lines that `answer` prints. There may be millions, so Ctrl-C stops them. If they can't
 // be written, the program ends.
-pub fn write_answer(answer: fn(edit Batch) -> Next fails Interrupted | io.Error) -> Next {
-  ctrl_c.watch(watch => {
+pub fn write_answer(
+  source: Source,
+  answer: fn(edit Batch) -> Next fails Interrupted | io.Error,
+) -> Next {
+  ctrl_c.watch(source, watch => {
     var batch = Batch.new(watch)
     {
       next = answer(edit batch)

@@ -7,7 +7,7 @@ import extra/prompt
 import extra/term_ui as ui
 import extra/tui
 import ./command { Command }
-import ./ctrl_c
+import ./ctrl_c { Source }
 import ./output { Next }
 import ./report
 import ./trace { Trace }
@@ -17,16 +17,18 @@ pub data Shell { traces: Map<Text, Trace> }
 
 // Answers commands until the input ends or one is `quit`, and returns the exit code.
 pub fn Shell.run(self) -> u8 {
-  if not Terminal.is_terminal(:input) { return ctrl_c.run_piped_session(() => @run_lines()) }
+  if not Terminal.is_terminal(:input) {
+    return ctrl_c.run_piped_session(() => @run_lines(:pipe_or_file))
+  }
 
   @list_traces(line => Console.print(line))
   Console.print("Type a rate such as 10 Mbit/s, then a name for just one trace. Or type help.")
 
   // A relay would print the answers while the prompt has the terminal in raw mode, where a new line
   // doesn't start at the margin.
-  if output.is_relayed() { return @run_lines() }
+  if output.is_relayed() { return @run_lines(:keyboard) }
 
-  @run_prompt() catch terminal.NoTerminal(_) { return @run_lines() }
+  @run_prompt() catch terminal.NoTerminal(_) { return @run_lines(:keyboard) }
   0
 }
 
@@ -56,7 +58,7 @@ fn Shell.run_prompt(self) {
     match entered {
       :text(line) => {
         typed = command.parse(line, names) catch _ { panic("the prompt only accepts a valid line") }
-        if @print_answer(typed) is :stop { return }
+        if @print_answer(typed, :keyboard) is :stop { return }
       }
       :interrupted => {}
       :eof => return
@@ -91,7 +93,7 @@ fn validate(line: Str, names: [Text]) -> ui.Validation {
 
 // Reads plain lines, wherever the prompt can't be used. A malformed line is reported, and the lines
 // after it are still answered.
-fn Shell.run_lines(self) -> u8 {
+fn Shell.run_lines(self, source: Source) -> u8 {
   // What's answered is the line that was just read.
   claim before Shell.answer(_, typed, _) {
     last io.Reader.read_line returned found
@@ -118,16 +120,16 @@ fn Shell.run_lines(self) -> u8 {
       continue
     }
 
-    if @print_answer(typed) is :stop { break }
+    if @print_answer(typed, source) is :stop { break }
   }
 
   exit_code
 }
 
-fn Shell.print_answer(self, typed: Command) -> Next {
+fn Shell.print_answer(self, typed: Command, source: Source) -> Next {
   claim if result is :carry_on { io.write_stdout never failed }
 
-  output.write_answer(batch => @answer_into(edit batch, typed))
+  output.write_answer(source, batch => @answer_into(edit batch, typed))
 }
 
 // This stands apart so that it can have a claim, which `print_answer`'s proof needs.

@@ -37,7 +37,7 @@ const incomplete = "\nInterrupted, so this answer is incomplete."
 // At Ctrl-C a terminal throws away what it hasn't shown yet, which can be hundreds of rows.
 test "Ctrl-C during an answer's last line says that it's incomplete" {
   Stdout.ctrl_c_at = 5
-  expect shell_with([2]).print_answer(every_drop) == :carry_on
+  expect shell_with([2]).print_answer(every_drop, :keyboard) == :carry_on
   expect Stdout.lines[5..] == [incomplete]
 }
 
@@ -52,13 +52,13 @@ test "Ctrl-C at any line stops the answer there, and says so" (counts: Counts, t
   for shown in 1..=whole.size {
     Stdout.lines = []
     Stdout.ctrl_c_at = shown
-    expect shell.print_answer(typed) == :carry_on
+    expect shell.print_answer(typed, :keyboard) == :carry_on
     expect Stdout.lines == whole[..shown] + [incomplete]
   }
 
   // It doesn't affect the next answer.
   Stdout.lines = []
   Stdout.ctrl_c_at = 0
-  _ = shell.print_answer(typed)
+  _ = shell.print_answer(typed, :keyboard)
   expect Stdout.lines == whole
 }
