@@ -47,14 +47,17 @@ pub fn Trace.add_line(edit self, line: [u8]) {
 }
 
 // Returns the line without its comment, or the spaces around it.
-pub fn read_content(line: [u8]) -> [u8] {
+pub inline fn read_content(line: [u8]) -> [u8] {
   claim fails == may_hide_packet(line)
   claim if succeeds { result == content_of(line) }
 
   // In a file whose lines end with CR alone, a comment or a heading would hide later packets.
   text = line.trim()
   if text.has('\r') { fail Problem.bare_return }
-  if starts_with_error_value(text) { fail Problem.error_value }
+  if text.first() == '#' {
+    if starts_with_error_value(text) { fail Problem.error_value }
+    return []
+  }
 
   line.cut('#').0.trim()
 }
@@ -64,8 +67,6 @@ const error_values: [Text; 7] = ["#N/A", "#VALUE!", "#REF!", "#DIV/0!", "#NUM!",
 // A spreadsheet also writes a run of # for a number that's too wide for its column.
 fn starts_with_error_value(text: [u8]) -> Bool {
   marks = text.skip(0, "#")
-  if marks == 0 { return false }
-
   word = text[..text.find_in_or_end(separators)]
   error_values.any(value => value.bytes == word) or (marks >= 2 and text.get(marks) == ',')
 }
